@@ -1,0 +1,75 @@
+// These tests run the real main on a simulated network and clock.
+import server/scenarios { checkpoint, run_command, send_sigterm, wait, write_bytes }
+
+with scenarios
+
+// One frame a second, with an action scene in frames 4 and 5.
+const chase = "fps 1\n1000 1000 1000 1000 5000 5000 1000 1000\n"
+
+fn with_server(scenario: fn()) {
+  scenarios.run(
+    main,
+    settings: ["--listen", "127.0.0.1:8090", "--films", "films"],
+    files: [
+      ("films/chase.film", chase),
+      ("films/still.film", "fps 25\n700\n"),
+      ("films/notes.txt", "This isn't a film."),
+    ],
+    scenario,
+  )
+}
+
+// Sends text on the named connection, which stays open, and returns what arrives within a second.
+fn send(connection: Str, text: Str) -> Text {
+  write_bytes(connection, text, 1s).bytes().utf8_lossy()
+}
+
+test "the films in the folder are listed" {
+  with_server(() => {
+    expect send("phone", "films\r\n").lines() == [
+      "films 2",
+      "film chase fps=1 frames=8 bytes=16000",
+      "film still fps=25 frames=1 bytes=700",
+    ]
+  })
+}
+
+test "a bad film stops the server from starting, and is named" {
+  (file, contents, message) = each(
+    ("bad.film", "fps 25\n1\nx", "line 3 has a size that isn't a number"),
+    ("bad name.film", "fps 25\n1", "a name is 1 to 64 letters"),
+  )
+  scenarios.run(main, autostart: false, files: [("films/{file}", contents)], () => {
+    outcome = run_command("--listen 127.0.0.1:8090 --films films")
+    expect outcome.exit_code == 1
+    expect outcome.stderr.contains(file) and outcome.stderr.contains(message)
+  })
+}
+
+test "a line that isn't a command closes the connection" {
+  line = each("", "hello", "films please", "x".repeat(300))
+  with_server(() => {
+    reply = write_bytes("phone", "{line}\nfilms\n", 1s)
+    expect reply.bytes() == "bye bad-command\n"
+    expect reply.is_closed()
+  })
+}
+
+test "a silent viewer is disconnected after a minute" {
+  with_server(() => {
+    _ = send("phone", "films\n")
+    wait(61s)
+    expect send("phone", "") == "bye idle\n"
+  })
+}
+
+test "a shutdown doesn't wait for an idle viewer" {
+  with_server(() => {
+    _ = send("phone", "films\n")
+    since = checkpoint()
+    send_sigterm()
+    expect since.exit_codes() == [0]
+    expect checkpoint().at - since.at < 1000
+    expect send("phone", "") == "bye shutting-down\n"
+  })
+}
