@@ -36,3 +36,17 @@ pub fn Film.start_of(self, frame: Int) -> Offset { @starts[frame] }
 pub fn Film.end_of(self, frame: Int) -> Offset { @starts[frame + 1] }
 
 pub fn Film.size_of(self, frame: Int) -> Int { @end_of(frame) - @start_of(frame) }
+
+// When a frame plays, in whole milliseconds after frame 0.
+pub fn Film.time_of(self, frame: Int) -> Int {
+  require 0 <= frame <= max_frames
+  claim result * @fps <= frame * 1000 < (result + 1) * @fps
+  claim 0 <= result <= max_frames * 1000
+
+  frame * 1000 / @fps
+}
+
+pub proof fn frames_play_in_order(film: Film, earlier: Int, later: Int) {
+  require 0 <= earlier < later <= max_frames
+  claim film.time_of(earlier) < film.time_of(later)
+}
