@@ -99,6 +99,21 @@ pub fn Viewing.shortest_delay(self, speed: Speed) -> Delay fails Refusal {
   }
 }
 
+pub fn Viewing.is_too_slow(self, rate: Rate, delay: Delay) -> Bool {
+  claim if result {
+    every schedule: List<Int> { not @plays(schedule, rate, delay, @film.frame_count()) }
+  }
+
+  proof head_start_is_needed(self, rate, @film.frame_count())
+  match @need_at(rate) {
+    :head_start(millibytes) => i128(rate) * delay < millibytes
+    :fails_at(frame) => {
+      proof shortfall_is_covered(self, rate, @film.frame_count(), frame)
+      true
+    }
+  }
+}
+
 // What a connection of some rate needs: so many millibytes before the first frame plays, or else
 // more than the buffer can hold.
 type Need = head_start(Int) | fails_at(Int)

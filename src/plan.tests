@@ -1,0 +1,79 @@
+import random
+import ./film { Film, FrameSize }
+import ./model { Case }
+import ./viewing { max_delay }
+
+fn chase(buffer: Int, first_frame: Int = 0, have: Offset = 0) -> Viewing {
+  film = Film(1, [1000, 1000, 1000, 1000, 5000, 5000, 1000, 1000])
+  Viewing { film: Frozen.of(film), buffer, first_frame, have }
+}
+
+fn Plan.corners(self) -> List<(Int, Int)> {
+  @curve.corners.map(corner => (corner.time, corner.offset))
+}
+
+test "a plan works ahead of the action scene, and eases off after it" {
+  plan = Plan(chase(buffer: 8000), 2000, 0)
+  expect (plan.shortest_delay, plan.delay, plan.peak_rate) == (2000, 2000, 2000)
+  expect plan.corners() == [(0, 0), (7000, 14_000), (9000, 16_000)]
+}
+
+test "a longer wait lowers the peak, until the buffer is the limit" {
+  expect Plan(chase(buffer: 9000), 5000, 0).peak_rate == 5000
+  expect Plan(chase(buffer: 9000), 5000, 1000).peak_rate == 2334
+  expect Plan(chase(buffer: 9000), 5000, 5000).peak_rate == 1400
+  expect Plan(chase(buffer: 9000), 5000, max_delay).peak_rate == 1000
+}
+
+test "a phone that has the rest of the film is sent nothing" {
+  plan = Plan(chase(buffer: 8000, first_frame: each(6, 7), have: 16_000), 1, 0)
+  expect (plan.delay, plan.peak_rate) == (0, 0)
+}
+
+test "the check rejects a curve that's a byte out" {
+  viewing = Viewing { film: Frozen.of(Film(1, [5, 5, 5])), buffer: 7, first_frame: 0, have: 0 }
+  (start, first, last, is_right) = each(
+    (0, 5, 15, true),
+    (0, 7, 15, true),
+    (1, 5, 15, false),
+    (0, 4, 15, false),
+    (0, 8, 15, false),
+    (0, 5, 14, false),
+    (0, 5, 16, false),
+  )
+  corners =
+    [(0, start), (1000, first), (3000, last)].map(((time, offset)) => Point { time, offset })
+  curve = Curve.through(corners) else panic("it's a valid curve")
+  expect is_safe_curve(viewing, 1000, curve) == is_right
+}
+
+type ShortDelay = Int where 0 <= it <= 3000
+
+test "a simulated phone plays the plan, and nothing slower" (case: Case, wanted: ShortDelay) {
+  plan = Plan(case.viewing(), case.speed, wanted) catch refusal {
+    expect case.first_late_frame(case.speed, max_delay) == refusal.frame
+    return
+  }
+
+  for frame in case.first_frame()..case.sizes.size {
+    held = plan.curve.offset_at(plan.delay + case.time_of(frame)) - case.sizes[..frame].sum()
+    expect case.sizes[frame] <= held <= case.buffer
+  }
+
+  expect case.first_late_frame(plan.peak_rate, plan.delay) is none
+  expect plan.peak_rate == 0 or case.first_late_frame(plan.peak_rate - 1, plan.delay) is not none
+}
+
+test "long films with key frames and uneven scenes always pass the plan's checks" {
+  var rng = random.new(each(0..20)), sizes = List<FrameSize>()
+  while sizes.size < 5000 {
+    level = rng.between(1, 3000)
+    for i in 0..rng.between(1, 400) {
+      sizes.push(rng.between(0, level) + if i % 50 == 0 { 5 * level } else { 0 })
+    }
+  }
+
+  buffer = each(18_000, 60_000, 1_000_000)
+  viewing = Viewing { film: Frozen.of(Film(24, sizes)), buffer, first_frame: 0, have: 0 }
+  expect Plan(viewing, 500_000, each(0, 4000)).curve.corners.last()?.offset == sizes.sum()
+}
