@@ -34,6 +34,42 @@ test "the films in the folder are listed" {
   })
 }
 
+test "a plan gives the shortest delay, the peak rate and the curve" {
+  with_server(() => {
+    expect send("phone", "plan chase speed=2000 buffer=8000\n").lines() == [
+      "plan shortest=2000 delay=2000 peak=2000 points=3",
+      "point 0 0",
+      "point 7000 14000",
+      "point 9000 16000",
+    ]
+  })
+}
+
+test "a viewer may ask for a longer delay, but never gets one that's too short" {
+  with_server(() => {
+    expect send("phone", "plan chase delay=5000 speed=5000 buffer=9000\n")
+      .starts_with("plan shortest=200 delay=5000 peak=1400 ")
+    expect send("phone", "plan chase delay=199 speed=5000 buffer=9000\n")
+      .starts_with("plan shortest=200 delay=200 peak=5000 ")
+  })
+}
+
+test "a request that can't be met says why, and leaves the connection open" {
+  (request, reply) = each(
+    ("chase speed=1999 buffer=8000", "refused frame=5 reason=too-slow"),
+    ("chase speed=4999 buffer=5000", "refused frame=5 reason=too-slow"),
+    ("chase speed=9000 buffer=4999", "refused frame=4 reason=frame-too-large"),
+    ("notes speed=2000 buffer=8000", "error unknown-film"),
+    ("chase speed=0 buffer=8000", "error bad-speed min=1 max=100000000"),
+    ("chase speed=2000 buffer=1000000001", "error bad-buffer min=1 max=1000000000"),
+    ("chase speed=2000 buffer=8000 delay=-1", "error bad-delay min=0 max=1000000000000"),
+  )
+  with_server(() => {
+    expect send("phone", "plan {request}\n") == "{reply}\n"
+    expect send("phone", "films\n").starts_with("films ")
+  })
+}
+
 test "a bad film stops the server from starting, and is named" {
   (file, contents, message) = each(
     ("bad.film", "fps 25\n1\nx", "line 3 has a size that isn't a number"),
@@ -47,7 +83,16 @@ test "a bad film stops the server from starting, and is named" {
 }
 
 test "a line that isn't a command closes the connection" {
-  line = each("", "hello", "films please", "x".repeat(300))
+  line = each(
+    "",
+    "hello",
+    "films please",
+    "x".repeat(300),
+    "plan chase speed=2000",
+    "plan chase speed=2000 buffer=lots",
+    "plan chase speed=2000 buffer=8000 speed=3000",
+    "plan chase speed=2000 buffer=8000 color=1",
+  )
   with_server(() => {
     reply = write_bytes("phone", "{line}\nfilms\n", 1s)
     expect reply.bytes() == "bye bad-command\n"

@@ -1,15 +1,59 @@
 // The lines that a viewer sends, and the replies to them. README.md describes the protocol.
 import ./catalog { Catalog }
+import ./curve { Point }
+import ./plan { Plan }
+import ./viewing { Buffer, Delay, Refusal, Speed, Viewing, max_buffer, max_delay, max_speed }
 
 pub const max_line_size = 256
 
-pub type Command = films
+pub type Command = films | plan(Request)
+
+// What a viewer asked for, before its numbers have been checked.
+pub data Request { name: Text, speed: Int, buffer: Int, delay: Int }
+
+// A request that has been checked.
+pub data Order { viewing: Viewing, speed: Speed, delay: Delay }
+
+// Why a command that was understood can't be carried out. The connection stays open.
+pub type Problem = unknown_film | out_of_range(field: Text, low: Int, high: Int)
 
 pub fn parse_command(line: [u8]) -> Command? {
-  match (try line.utf8()).words().list() {
+  words = (try line.utf8()).words().list()
+  match words {
     ["films"] => :films
+    ["plan", name, ..] => :plan(try parse_request(name, words[2..]))
     else => none
   }
+}
+
+fn parse_request(name: Str, words: [Str]) -> Request? {
+  fields = try parse_fields(words, ["speed", "buffer", "delay"])
+  Request {
+    name,
+    speed: try fields.get("speed"),
+    buffer: try fields.get("buffer"),
+    delay: fields.get("delay") else 0,
+  }
+}
+
+// Reads words such as `speed=16000`. Each key has to be a known one, and can only come once.
+fn parse_fields(words: [Str], known_keys: [Str]) -> Map<Text, Int>? {
+  var fields = Map<Text, Int>()
+  for word in words {
+    (key, value) = word.cut('=')
+    if not known_keys.has(key) or fields.has(key) { return none }
+    fields[key] = try (try value).to_int()
+  }
+
+  fields
+}
+
+pub fn Request.check(self, films: Catalog) -> Order fails Problem {
+  film = films.get(@name) else fail :unknown_film
+  speed = Speed.of(@speed) else fail :out_of_range("speed", 1, max_speed)
+  buffer = Buffer.of(@buffer) else fail :out_of_range("buffer", 1, max_buffer)
+  delay = Delay.of(@delay) else fail :out_of_range("delay", 0, max_delay)
+  Order { viewing: Viewing { film, buffer, first_frame: 0, have: 0 }, speed, delay }
 }
 
 pub fn films_reply(films: Catalog) -> Text {
@@ -19,4 +63,28 @@ pub fn films_reply(films: Catalog) -> Text {
   }
 
   reply
+}
+
+// The first line of the reply to `plan`. The curve's corners follow it.
+pub fn plan_line(plan: Plan) -> Text { "plan {summary(plan)} points={plan.curve.corners.size}\n" }
+
+fn summary(plan: Plan) -> Text {
+  "shortest={plan.shortest_delay} delay={plan.delay} peak={plan.peak_rate}"
+}
+
+pub fn point_lines(points: [Point]) -> Text {
+  points.map(point => "point {point.time} {point.offset}\n").join("")
+}
+
+pub fn refusal_line(viewing: Viewing, refusal: Refusal) -> Text {
+  is_too_large = viewing.film.size_of(refusal.frame) > viewing.buffer
+  reason = if is_too_large { "frame-too-large" } else { "too-slow" }
+  "refused frame={refusal.frame} reason={reason}\n"
+}
+
+pub fn problem_line(problem: Problem) -> Text {
+  match problem {
+    :unknown_film => "error unknown-film\n"
+    :out_of_range(field, low, high) => "error bad-{field} min={low} max={high}\n"
+  }
 }

@@ -1,14 +1,30 @@
 // Handles one viewer's connection.
+import cores
 import net
 import tasks
 import server/listener
 import ./catalog { Catalog }
-import ./protocol { max_line_size }
+import ./film { max_frames }
+import ./plan { Plan }
+import ./protocol { Request, max_line_size }
 
-pub const options: listener.Options = listener.Options {
-  shutdown_timeout: 4s,
-  files_per_connection: 0,
-  limits: tasks.Limits { cpu: :per_slice(10s), memory: 16 << 20 },
+// At worst, a curve has a corner at every frame. Its lists take more room while they're growing.
+const plan_bytes_per_frame = 16
+const planning_bytes_per_frame = 96
+const base_memory = 64 << 10
+const points_per_send = 500
+
+pub fn options(films: Catalog) -> listener.Options {
+  most_frames = films.map((_, film) => film.frame_count()).max() else 0
+  listener.Options {
+    shutdown_timeout: 4s,
+    files_per_connection: 0,
+    memory_per_connection: base_memory + plan_bytes_per_frame * most_frames,
+    limits: tasks.Limits {
+      cpu: :per_slice(10s),
+      memory: (16 << 20) + planning_bytes_per_frame * max_frames,
+    },
+  }
 }
 
 pub fn handle_connection(edit connection: listener.Connection, films: Catalog) {
@@ -20,8 +36,36 @@ pub fn handle_connection(edit connection: listener.Connection, films: Catalog) {
     command = protocol.parse_command(line) else return connection.send("bye bad-command\n")
     match command {
       :films => connection.send(protocol.films_reply(films))
+      :plan(request) => send_plan(edit connection, films, request)
     }
   }
+}
+
+fn send_plan(edit connection: listener.Connection, films: Catalog, request: Request) {
+  plan = plan_or_refuse(edit connection, films, request) else return
+  connection.send(protocol.plan_line(plan))
+  for points in plan.curve.corners.chunks(points_per_send) {
+    connection.send(protocol.point_lines(points))
+  }
+}
+
+// Returns none if there's no plan, after telling the viewer why.
+fn plan_or_refuse(edit connection: listener.Connection, films: Catalog, request: Request) -> Plan? {
+  order = request.check(films) catch problem {
+    connection.send(protocol.problem_line(problem))
+    return none
+  }
+
+  connection.flush()
+  connection.reserve_memory(planning_bytes_per_frame * order.viewing.film.frame_count())
+
+  // A long film is planned on another thread, or it would hold up the other viewers.
+  planned = cores.compute(() => Plan(order.viewing, order.speed, order.delay)) catch refusal {
+    connection.send(protocol.refusal_line(order.viewing, refusal))
+    return none
+  }
+
+  planned else fail if tasks.is_canceled() { listener.EndReason.aborted } else { :full }
 }
 
 // The listener calls this whenever a connection ends, unless handle_connection returned normally.
