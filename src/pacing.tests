@@ -1,0 +1,59 @@
+import ./film { Film }
+import ./model { Case }
+import ./viewing { Viewing }
+
+fn all_pieces(plan: Plan) -> List<Piece> {
+  var pieces = List<Piece>(), offset = plan.viewing.have
+  while piece_at(plan, offset) is some(piece) {
+    pieces.push(piece)
+    offset = piece.end()
+  }
+
+  pieces
+}
+
+test "a long stretch is cut into pieces that are spread over it" {
+  film = Frozen.of(Film(1, [10_000, 0, 1000]))
+  plan = Plan(Viewing { film, buffer: 20_000, first_frame: 0, have: 0 }, 1000, 0)
+  expect all_pieces(plan).map(piece => (piece.send_at, piece.offset, piece.size)) == [
+    (0, 0, 4096),
+    (4096, 4096, 4096),
+    (8192, 8192, 1808),
+    (10_000, 10_000, 500),
+    (11_000, 10_500, 500),
+  ]
+}
+
+type Scale = Int where 1 <= it <= 1000
+
+test "the pieces neither overflow a fast link nor run dry on one at the peak rate" (
+  case: Case,
+  scale: Scale,
+) {
+  // The larger scales need several pieces for a frame.
+  sizes = case.sizes.map(size => size * scale)
+  (buffer, first_frame) = (case.buffer * scale, case.first_frame())
+  have = sizes[..first_frame].sum() + case.buffered() * scale
+  film = Frozen.of(Film(case.fps, sizes.map(size => size)))
+  plan = Plan(Viewing { film, buffer, first_frame, have }, case.speed * scale, 0) catch _ { return }
+  pieces = all_pieces(plan)
+  expect have + pieces.sum(piece => piece.size) == sizes.sum()
+
+  for frame in first_frame..sizes.size {
+    plays_at = plan.delay + case.time_of(frame)
+    sent = pieces.filter(piece => piece.send_at < plays_at)
+    expect have + sent.sum(piece => piece.size) - sizes[..frame].sum() <= buffer
+
+    // This is how much is still on the slow link as the frame plays, in millibytes.
+    var queued = 0, now = 0
+    for piece in sent {
+      queued = max(queued - plan.peak_rate * (piece.send_at - now), 0) + 1000 * piece.size
+      now = piece.send_at
+    }
+
+    queued = max(queued - plan.peak_rate * (plays_at - now), 0)
+
+    // Only whole bytes are sent, so the link may be partway through the last.
+    expect have + sent.sum(piece => piece.size) - queued / 1000 >= sizes[..frame + 1].sum()
+  }
+}
