@@ -1,5 +1,8 @@
 // These tests run the real main on a simulated network and clock.
+import tasks
 import server/scenarios { checkpoint, run_command, send_sigterm, wait, write_bytes }
+import ./footage { Footage }
+import ./phone { Phone }
 
 with scenarios
 
@@ -12,6 +15,7 @@ fn with_server(scenario: fn()) {
     settings: ["--listen", "127.0.0.1:8090", "--films", "films"],
     files: [
       ("films/chase.film", chase),
+      ("films/long.film", "fps 1\n" + "100 ".repeat(100)),
       ("films/still.film", "fps 25\n700\n"),
       ("films/notes.txt", "This isn't a film."),
     ],
@@ -27,8 +31,9 @@ fn send(connection: Str, text: Str) -> Text {
 test "the films in the folder are listed" {
   with_server(() => {
     expect send("phone", "films\r\n").lines() == [
-      "films 2",
+      "films 3",
       "film chase fps=1 frames=8 bytes=16000",
+      "film long fps=1 frames=100 bytes=10000",
       "film still fps=25 frames=1 bytes=700",
     ]
   })
@@ -67,6 +72,80 @@ test "a request that can't be met says why, and leaves the connection open" {
   with_server(() => {
     expect send("phone", "plan {request}\n") == "{reply}\n"
     expect send("phone", "films\n").starts_with("films ")
+  })
+}
+
+test "a film arrives whole, in checked pieces, at the pace of its plan" {
+  with_server(() => {
+    var phone = Phone("phone")
+    phone.send("play chase speed=2000 buffer=8000\n", listen_for: 10s)
+    expect phone.lines == ["playing shortest=2000 delay=2000 peak=2000 from=0", "done sent=16000"]
+    expect phone.film == Footage("chase").read(0, 16_000)
+    expect phone.arrivals == [
+      (0, 4000),
+      (2000, 6000),
+      (3000, 8000),
+      (4000, 10_000),
+      (5000, 12_000),
+      (6000, 14_000),
+      (7000, 15_000),
+      (8000, 16_000),
+    ]
+  })
+}
+
+test "a refused film isn't sent" {
+  with_server(() => {
+    var phone = Phone("phone")
+    phone.send("play chase speed=1999 buffer=8000\n", listen_for: 10s)
+    expect phone.lines == ["refused frame=5 reason=too-slow"] and phone.film.is_empty()
+  })
+}
+
+test "a viewer may be silent for all of a film, and then ask for another" {
+  with_server(() => {
+    var phone = Phone("phone")
+    phone.send("play long speed=100 buffer=100\n", listen_for: 110s)
+    expect phone.film.size == 10_000 and phone.lines.last() == "done sent=10000"
+    expect send("phone", "films\n").starts_with("films ")
+  })
+}
+
+test "a command that arrives slowly is answered, and doesn't disturb the film" {
+  with_server(() => {
+    var quiet = Phone("quiet"), chatty = Phone("chatty")
+    quiet.send("play chase speed=2000 buffer=8000\n", listen_for: 10s)
+    chatty.send("play chase speed=2000 buffer=8000\nplan still ", listen_for: 2500ms)
+    chatty.send("speed=1 buffer=1\npl", listen_for: 7500ms)
+    expect chatty.lines[1..] == ["refused frame=0 reason=frame-too-large", "done sent=16000"]
+    expect chatty.arrivals == quiet.arrivals
+  })
+}
+
+test "a bad line during a film closes the connection at once" {
+  line = each("hello\n", "x".repeat(258))
+  with_server(() => {
+    var phone = Phone("phone")
+    phone.send("play chase speed=2000 buffer=8000\n", listen_for: 500ms)
+    phone.send(line, listen_for: 500ms)
+    expect phone.lines[1..] == ["bye bad-command"] and phone.is_closed
+  })
+}
+
+test "viewers who watch at once each get their own plan" {
+  with_server(() => {
+    watched = simulate(only: [], () => tasks.map([2000, 4000, 5000], speed => {
+      var phone = Phone("phone-{speed}")
+      phone.send("play chase speed={speed} buffer=8000\n", listen_for: 10s)
+      expect phone.film == Footage("chase").read(0, 16_000)
+      phone.lines[0]
+    }))
+
+    expect watched == [
+      "playing shortest=2000 delay=2000 peak=2000 from=0",
+      "playing shortest=250 delay=250 peak=4000 from=0",
+      "playing shortest=200 delay=200 peak=5000 from=0",
+    ]
   })
 }
 
@@ -116,5 +195,18 @@ test "a shutdown doesn't wait for an idle viewer" {
     expect since.exit_codes() == [0]
     expect checkpoint().at - since.at < 1000
     expect send("phone", "") == "bye shutting-down\n"
+  })
+}
+
+test "a shutdown ends a film between two pieces" {
+  with_server(() => {
+    var phone = Phone("phone")
+    phone.send("play chase speed=2000 buffer=8000\n", listen_for: 500ms)
+    since = checkpoint()
+    send_sigterm()
+    expect since.exit_codes() == [0]
+    expect checkpoint().at - since.at < 1000
+    phone.send("", listen_for: 1s)
+    expect phone.film.size == 4000 and phone.lines[1..] == ["bye shutting-down"]
   })
 }

@@ -1,12 +1,14 @@
 // The lines that a viewer sends, and the replies to them. README.md describes the protocol.
+import crc
 import ./catalog { Catalog }
 import ./curve { Point }
+import ./film { Offset }
 import ./plan { Plan }
 import ./viewing { Buffer, Delay, Refusal, Speed, Viewing, max_buffer, max_delay, max_speed }
 
 pub const max_line_size = 256
 
-pub type Command = films | plan(Request)
+pub type Command = films | plan(Request) | play(Request)
 
 // What a viewer asked for, before its numbers have been checked.
 pub data Request { name: Text, speed: Int, buffer: Int, delay: Int }
@@ -22,6 +24,7 @@ pub fn parse_command(line: [u8]) -> Command? {
   match words {
     ["films"] => :films
     ["plan", name, ..] => :plan(try parse_request(name, words[2..]))
+    ["play", name, ..] => :play(try parse_request(name, words[2..]))
     else => none
   }
 }
@@ -68,6 +71,8 @@ pub fn films_reply(films: Catalog) -> Text {
 // The first line of the reply to `plan`. The curve's corners follow it.
 pub fn plan_line(plan: Plan) -> Text { "plan {summary(plan)} points={plan.curve.corners.size}\n" }
 
+pub fn playing_line(plan: Plan) -> Text { "playing {summary(plan)} from={plan.viewing.have}\n" }
+
 fn summary(plan: Plan) -> Text {
   "shortest={plan.shortest_delay} delay={plan.delay} peak={plan.peak_rate}"
 }
@@ -75,6 +80,12 @@ fn summary(plan: Plan) -> Text {
 pub fn point_lines(points: [Point]) -> Text {
   points.map(point => "point {point.time} {point.offset}\n").join("")
 }
+
+pub fn piece_message(offset: Offset, bytes: [u8]) -> List<u8> {
+  concat(["piece {offset} {bytes.size} {crc.crc32(0, bytes).hex(8)}\n", bytes])
+}
+
+pub fn done_line(sent: Offset) -> Text { "done sent={sent}\n" }
 
 pub fn refusal_line(viewing: Viewing, refusal: Refusal) -> Text {
   is_too_large = viewing.film.size_of(refusal.frame) > viewing.buffer

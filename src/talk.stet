@@ -5,8 +5,10 @@ import tasks
 import server/listener
 import ./catalog { Catalog }
 import ./film { max_frames }
+import ./footage { Footage }
 import ./plan { Plan }
 import ./protocol { Request, max_line_size }
+import ./stream { Stream }
 
 // At worst, a curve has a corner at every frame. Its lists take more room while they're growing.
 const plan_bytes_per_frame = 16
@@ -28,7 +30,12 @@ pub fn options(films: Catalog) -> listener.Options {
 }
 
 pub fn handle_connection(edit connection: listener.Connection, films: Catalog) {
+  var playing: Stream? = none
   loop {
+    if edit playing is some(stream) and stream.send_until_command(edit connection) is :ended {
+      playing = none
+    }
+
     connection.mark_idle()
     line = connection.read_line(max_line_size)
 
@@ -37,6 +44,7 @@ pub fn handle_connection(edit connection: listener.Connection, films: Catalog) {
     match command {
       :films => connection.send(protocol.films_reply(films))
       :plan(request) => send_plan(edit connection, films, request)
+      :play(request) => playing = start_stream(edit connection, films, request)
     }
   }
 }
@@ -47,6 +55,12 @@ fn send_plan(edit connection: listener.Connection, films: Catalog, request: Requ
   for points in plan.curve.corners.chunks(points_per_send) {
     connection.send(protocol.point_lines(points))
   }
+}
+
+fn start_stream(edit connection: listener.Connection, films: Catalog, request: Request) -> Stream? {
+  plan = try plan_or_refuse(edit connection, films, request)
+  connection.send(protocol.playing_line(plan))
+  Stream(plan, Footage(request.name))
 }
 
 // Returns none if there's no plan, after telling the viewer why.

@@ -1,0 +1,48 @@
+// Sends a plan's pieces on time, while listening for the viewer's next command.
+import tasks
+import server/listener
+import ./film { Offset }
+import ./footage { Footage }
+import ./pacing
+import ./plan { Plan }
+import ./protocol { max_line_size }
+
+const never_woken = tasks.Notify.new()  // Only the viewer and the clock end a stream's waits.
+
+pub type Stream { plan: Plan, footage: Footage, started: MonotonicTime, pub readonly sent: Offset }
+
+pub type Progress = has_command | ended
+
+// The plan's clock starts now.
+pub fn Stream.new(take plan: Plan, footage: Footage) -> Stream {
+  Stream { sent: plan.viewing.have, plan, footage, started: Clock.monotonic() }
+}
+
+pub fn Stream.send_until_command(edit self, edit connection: listener.Connection) -> Progress {
+  while pacing.piece_at(@plan, @sent) is some(piece) {
+    connection.flush()
+    connection.mark_idle()  // A shutdown can end the stream between any two pieces.
+    if listener.is_draining() { fail listener.EndReason.draining }
+
+    due = @started + Duration.from_ms(piece.send_at)
+    if not has_command(connection) {
+      _ = connection.wait_for_more_input_or(never_woken, due - Clock.monotonic(), () => false)
+    }
+
+    // This comes before the command, so that a stream of commands can't starve the film.
+    if Clock.monotonic() >= due {
+      connection.send(protocol.piece_message(piece.offset, @footage.read(piece.offset, piece.size)))
+      @sent = piece.end()
+    }
+
+    if has_command(connection) { return :has_command }
+  }
+
+  connection.send(protocol.done_line(@sent))
+  :ended
+}
+
+// Whether reading a line would end without waiting, because it's all here or is already too long.
+fn has_command(connection: listener.Connection) -> Bool {
+  connection.buffered().has('\n') or connection.buffered_size() > max_line_size + "\r".size
+}
