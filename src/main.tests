@@ -1,6 +1,6 @@
 // These tests run the real main on a simulated network and clock.
 import tasks
-import server/scenarios { checkpoint, run_command, send_sigterm, wait, write_bytes }
+import server/scenarios { checkpoint, close, run_command, send_sigterm, start, wait, write_bytes }
 import ./footage { Footage }
 import ./phone { Phone }
 
@@ -15,6 +15,7 @@ fn with_server(scenario: fn()) {
     settings: ["--listen", "127.0.0.1:8090", "--films", "films"],
     files: [
       ("films/chase.film", chase),
+      ("films/heavy.film", "fps 1\n" + "30000 ".repeat(8)),
       ("films/long.film", "fps 1\n" + "100 ".repeat(100)),
       ("films/still.film", "fps 25\n700\n"),
       ("films/notes.txt", "This isn't a film."),
@@ -31,8 +32,9 @@ fn send(connection: Str, text: Str) -> Text {
 test "the films in the folder are listed" {
   with_server(() => {
     expect send("phone", "films\r\n").lines() == [
-      "films 3",
+      "films 4",
       "film chase fps=1 frames=8 bytes=16000",
+      "film heavy fps=1 frames=8 bytes=240000",
       "film long fps=1 frames=100 bytes=10000",
       "film still fps=25 frames=1 bytes=700",
     ]
@@ -68,6 +70,11 @@ test "a request that can't be met says why, and leaves the connection open" {
     ("chase speed=0 buffer=8000", "error bad-speed min=1 max=100000000"),
     ("chase speed=2000 buffer=1000000001", "error bad-buffer min=1 max=1000000000"),
     ("chase speed=2000 buffer=8000 delay=-1", "error bad-delay min=0 max=1000000000000"),
+    ("chase speed=2000 buffer=8000 frame=-1", "error bad-frame min=0 max=7"),
+    ("chase speed=2000 buffer=8000 frame=8", "error bad-frame min=0 max=7"),
+    ("chase speed=2000 buffer=8000 frame=2 have=1999", "error bad-have min=2000 max=10000"),
+    ("chase speed=2000 buffer=8000 frame=2 have=10001", "error bad-have min=2000 max=10000"),
+    ("chase speed=2000 buffer=8000 frame=7 have=16001", "error bad-have min=15000 max=16000"),
   )
   with_server(() => {
     expect send("phone", "plan {request}\n") == "{reply}\n"
@@ -146,6 +153,68 @@ test "viewers who watch at once each get their own plan" {
       "playing shortest=250 delay=250 peak=4000 from=0",
       "playing shortest=200 delay=200 peak=5000 from=0",
     ]
+  })
+}
+
+test "a pause stops the film, and it's replanned from what the phone has" {
+  with_server(() => {
+    var phone = Phone("phone")
+    phone.send("play chase speed=2000 buffer=8000\n", listen_for: 3500ms)
+    phone.send("pause\n", listen_for: 30s)
+    expect phone.lines[1..] == ["paused sent=8000"] and phone.film.size == 8000
+
+    phone.send("play chase speed=2000 buffer=8000 frame=2 have=8000\n", listen_for: 10s)
+    expect phone.lines[2..] == ["playing shortest=0 delay=0 peak=2000 from=8000", "done sent=16000"]
+    expect phone.arrivals
+      == [(0, 10_000), (1000, 12_000), (2000, 14_000), (3000, 15_000), (4000, 16_000)]
+    expect phone.film == Footage("chase").read(0, 16_000)
+    expect send("phone", "pause\n") == "paused\n"
+  })
+}
+
+test "after the connection or the server is lost, the film carries on from the middle of a frame" {
+  is_restarted = each(false, true)
+  with_server(() => {
+    var phone = Phone("phone")
+    phone.send("play chase speed=2000 buffer=9000\n", listen_for: 2500ms)
+    close("phone")
+    if is_restarted { start(["--listen", "127.0.0.1:8090", "--films", "films"]) }
+
+    // The phone has played on to frame 4, and the connection is slower now.
+    expect phone.film.size == 6000
+    phone.send("play chase speed=1000 buffer=9000 frame=4 have=6000\n", listen_for: 20s)
+    expect phone.lines[1] == "playing shortest=7000 delay=7000 peak=1000 from=6000"
+    expect phone.film == Footage("chase").read(0, 16_000)
+  })
+}
+
+test "a viewer can skip to a frame" {
+  with_server(() => {
+    expect send("phone", "plan chase speed=1000 buffer=1000 frame=6\n").lines()
+      == ["plan shortest=1000 delay=1000 peak=1000 points=2", "point 0 14000", "point 2000 16000"]
+  })
+}
+
+test "a replan that's refused still stops the old plan" {
+  with_server(() => {
+    var phone = Phone("phone")
+    phone.send("play chase speed=2000 buffer=8000\n", listen_for: 2500ms)
+    phone.send("play chase speed=500 buffer=8000 frame=1 have=6000\n", listen_for: 10s)
+    expect phone.lines[1..] == ["refused frame=5 reason=too-slow"] and phone.film.size == 6000
+  })
+}
+
+test "a connection that stalls isn't flooded when it comes back" {
+  with_server(() => {
+    var phone = Phone("phone")
+    phone.send("play heavy speed=30000 buffer=30000\n", listen_for: 200ms)
+    wait(20s)
+    phone.send("", listen_for: 10s)
+    have = phone.film.size
+    expect phone.lines[1..] == ["stalled sent={have}"] and have < 90_000
+
+    phone.send("play heavy speed=30000 buffer=30000 frame=2 have={have}\n", listen_for: 10s)
+    expect phone.film == Footage("heavy").read(0, 240_000)
   })
 }
 

@@ -8,10 +8,10 @@ import ./viewing { Buffer, Delay, Refusal, Speed, Viewing, max_buffer, max_delay
 
 pub const max_line_size = 256
 
-pub type Command = films | plan(Request) | play(Request)
+pub type Command = films | plan(Request) | play(Request) | pause
 
 // What a viewer asked for, before its numbers have been checked.
-pub data Request { name: Text, speed: Int, buffer: Int, delay: Int }
+pub data Request { name: Text, speed: Int, buffer: Int, delay: Int, frame: Int, have: Int? }
 
 // A request that has been checked.
 pub data Order { viewing: Viewing, speed: Speed, delay: Delay }
@@ -25,17 +25,20 @@ pub fn parse_command(line: [u8]) -> Command? {
     ["films"] => :films
     ["plan", name, ..] => :plan(try parse_request(name, words[2..]))
     ["play", name, ..] => :play(try parse_request(name, words[2..]))
+    ["pause"] => :pause
     else => none
   }
 }
 
 fn parse_request(name: Str, words: [Str]) -> Request? {
-  fields = try parse_fields(words, ["speed", "buffer", "delay"])
+  fields = try parse_fields(words, ["speed", "buffer", "delay", "frame", "have"])
   Request {
     name,
     speed: try fields.get("speed"),
     buffer: try fields.get("buffer"),
     delay: fields.get("delay") else 0,
+    frame: fields.get("frame") else 0,
+    have: fields.get("have"),
   }
 }
 
@@ -56,7 +59,15 @@ pub fn Request.check(self, films: Catalog) -> Order fails Problem {
   speed = Speed.of(@speed) else fail :out_of_range("speed", 1, max_speed)
   buffer = Buffer.of(@buffer) else fail :out_of_range("buffer", 1, max_buffer)
   delay = Delay.of(@delay) else fail :out_of_range("delay", 0, max_delay)
-  Order { viewing: Viewing { film, buffer, first_frame: 0, have: 0 }, speed, delay }
+  if not (0 <= @frame < film.frame_count()) {
+    fail :out_of_range("frame", 0, film.frame_count() - 1)
+  }
+
+  empty = film.start_of(@frame)
+  full = min(empty + buffer, film.size())
+  have = @have else empty
+  if not (empty <= have <= full) { fail :out_of_range("have", empty, full) }
+  Order { viewing: Viewing { film, buffer, first_frame: @frame, have }, speed, delay }
 }
 
 pub fn films_reply(films: Catalog) -> Text {
@@ -86,6 +97,12 @@ pub fn piece_message(offset: Offset, bytes: [u8]) -> List<u8> {
 }
 
 pub fn done_line(sent: Offset) -> Text { "done sent={sent}\n" }
+
+pub fn paused_line(sent: Offset?) -> Text {
+  if sent is some(offset) { "paused sent={offset}\n" } else { "paused\n" }
+}
+
+pub fn stalled_line(sent: Offset) -> Text { "stalled sent={sent}\n" }
 
 pub fn refusal_line(viewing: Viewing, refusal: Refusal) -> Text {
   is_too_large = viewing.film.size_of(refusal.frame) > viewing.buffer

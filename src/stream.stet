@@ -7,6 +7,7 @@ import ./pacing
 import ./plan { Plan }
 import ./protocol { max_line_size }
 
+const max_lateness = 1s
 const never_woken = tasks.Notify.new()  // Only the viewer and the clock end a stream's waits.
 
 pub type Stream { plan: Plan, footage: Footage, started: MonotonicTime, pub readonly sent: Offset }
@@ -29,8 +30,16 @@ pub fn Stream.send_until_command(edit self, edit connection: listener.Connection
       _ = connection.wait_for_more_input_or(never_woken, due - Clock.monotonic(), () => false)
     }
 
+    // After an outage, catching up would break the peak rate, and a phone that has stopped playing
+    // has no room for it. Only the viewer knows where to carry on from.
+    lateness = Clock.monotonic() - due
+    if lateness > max_lateness {
+      connection.send(protocol.stalled_line(@sent))
+      return :ended
+    }
+
     // This comes before the command, so that a stream of commands can't starve the film.
-    if Clock.monotonic() >= due {
+    if lateness >= 0s {
       connection.send(protocol.piece_message(piece.offset, @footage.read(piece.offset, piece.size)))
       @sent = piece.end()
     }

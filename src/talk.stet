@@ -45,6 +45,7 @@ pub fn handle_connection(edit connection: listener.Connection, films: Catalog) {
       :films => connection.send(protocol.films_reply(films))
       :plan(request) => send_plan(edit connection, films, request)
       :play(request) => playing = start_stream(edit connection, films, request)
+      :pause => connection.send(protocol.paused_line(playing.take()?.sent))
     }
   }
 }
