@@ -41,6 +41,15 @@ test "the films in the folder are listed" {
   })
 }
 
+test "a phone can ask for the frames' sizes" {
+  with_server(() => {
+    expect send("phone", "sizes chase\n") == "sizes 1000 1000 1000 1000 5000 5000 1000 1000\n"
+    expect send("phone", "sizes chase frame=5\n") == "sizes 5000 1000 1000\n"
+    expect send("phone", "sizes chase frame=8\n") == "error bad-frame min=0 max=7\n"
+    expect send("phone", "sizes notes\n") == "error unknown-film\n"
+  })
+}
+
 test "a plan gives the shortest delay, the peak rate and the curve" {
   with_server(() => {
     expect send("phone", "plan chase speed=2000 buffer=8000\n").lines() == [

@@ -2,13 +2,14 @@
 import crc
 import ./catalog { Catalog }
 import ./curve { Point }
-import ./film { Offset }
+import ./film { Film, Offset }
 import ./plan { Plan }
 import ./viewing { Buffer, Delay, Refusal, Speed, Viewing, max_buffer, max_delay, max_speed }
 
 pub const max_line_size = 256
+const sizes_per_reply = 1000
 
-pub type Command = films | plan(Request) | play(Request) | pause
+pub type Command = films | sizes(name: Text, frame: Int) | plan(Request) | play(Request) | pause
 
 // What a viewer asked for, before its numbers have been checked.
 pub data Request { name: Text, speed: Int, buffer: Int, delay: Int, frame: Int, have: Int? }
@@ -23,6 +24,10 @@ pub fn parse_command(line: [u8]) -> Command? {
   words = (try line.utf8()).words().list()
   match words {
     ["films"] => :films
+    ["sizes", name, ..] => {
+      fields = try parse_fields(words[2..], ["frame"])
+      :sizes(name, fields.get("frame") else 0)
+    }
     ["plan", name, ..] => :plan(try parse_request(name, words[2..]))
     ["play", name, ..] => :play(try parse_request(name, words[2..]))
     ["pause"] => :pause
@@ -59,15 +64,19 @@ pub fn Request.check(self, films: Catalog) -> Order fails Problem {
   speed = Speed.of(@speed) else fail :out_of_range("speed", 1, max_speed)
   buffer = Buffer.of(@buffer) else fail :out_of_range("buffer", 1, max_buffer)
   delay = Delay.of(@delay) else fail :out_of_range("delay", 0, max_delay)
-  if not (0 <= @frame < film.frame_count()) {
-    fail :out_of_range("frame", 0, film.frame_count() - 1)
-  }
+  check_frame(film.value, @frame)
 
   empty = film.start_of(@frame)
   full = min(empty + buffer, film.size())
   have = @have else empty
   if not (empty <= have <= full) { fail :out_of_range("have", empty, full) }
   Order { viewing: Viewing { film, buffer, first_frame: @frame, have }, speed, delay }
+}
+
+fn check_frame(film: Film, frame: Int) fails Problem {
+  if not (0 <= frame < film.frame_count()) {
+    fail :out_of_range("frame", 0, film.frame_count() - 1)
+  }
 }
 
 pub fn films_reply(films: Catalog) -> Text {
@@ -77,6 +86,19 @@ pub fn films_reply(films: Catalog) -> Text {
   }
 
   reply
+}
+
+// The made-up bytes don't show where a frame ends, so a phone asks for that a page at a time.
+pub fn sizes_reply(films: Catalog, name: Str, first_frame: Int) -> Text fails Problem {
+  film = films.get(name) else fail :unknown_film
+  check_frame(film.value, first_frame)
+
+  var reply = "sizes"
+  for frame in first_frame..min(first_frame + sizes_per_reply, film.frame_count()) {
+    reply.add(" {film.size_of(frame)}")
+  }
+
+  reply + "\n"
 }
 
 // The first line of the reply to `plan`. The curve's corners follow it.

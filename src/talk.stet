@@ -43,6 +43,10 @@ pub fn handle_connection(edit connection: listener.Connection, films: Catalog) {
     command = protocol.parse_command(line) else return connection.send("bye bad-command\n")
     match command {
       :films => connection.send(protocol.films_reply(films))
+      :sizes(name, frame) => {
+        reply = protocol.sizes_reply(films, name, frame) catch e { protocol.problem_line(e) }
+        connection.send(reply)
+      }
       :plan(request) => send_plan(edit connection, films, request)
       :play(request) => playing = start_stream(edit connection, films, request)
       :pause => connection.send(protocol.paused_line(playing.take()?.sent))

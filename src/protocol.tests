@@ -1,0 +1,27 @@
+import ./film { FrameSize }
+
+fn counting_film(frame_count: Size) -> Catalog {
+  sizes: List<FrameSize> = List.filled_by(frame_count, frame => frame)
+  Map.of_pairs([("count", Frozen.of(Film(25, sizes)))])
+}
+
+test "sizes come a thousand at a time" {
+  words = sizes_reply(counting_film(2000), "count", 7).words().map(word => "{word}")
+  expect (words.size, words[1], words[1000]) == (1001, "7", "1006")
+}
+
+test "any numbers in a request are either planned or turned down" (
+  speed: Int,
+  buffer: Int,
+  delay: Int,
+  frame: Int,
+  have: Int,
+) {
+  line = "play count speed={speed} buffer={buffer} delay={delay} frame={frame} have={have}"
+  some(:play(request)) = parse_command(line) else panic("it's a valid command")
+  expect request == Request { name: "count", speed, buffer, delay, frame, have }
+
+  order = request.check(counting_film(20)) catch _ { return }
+  plan = Plan(order.viewing, order.speed, order.delay) catch _ { return }
+  expect plan.peak_rate <= speed and plan.delay >= delay
+}
