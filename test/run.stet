@@ -1,35 +1,97 @@
-// Tries the built server on real sockets, with the largest film that it accepts.
+// Tries the built server on real sockets and a real clock, with the largest films that it accepts
+// and many viewers at once.
 //
 // This runs in an empty folder, with the program's path in PROGRAM and a free port in PORT.
+import crc
 import exec
 import io
 import net
 import settings
-import server/listener
+import tasks
+import server/listener { Connection }
 
-const frame_count = 1_000_000
+const most_frames = 1_000_000
+const viewer_count = 40
+const short_frame_size = 1000
+const short_film_size = 50 * short_frame_size
 
 fn main() {
   program = Env.get("PROGRAM") else panic("PROGRAM isn't set")
   port = settings.port("PORT") else panic("PORT isn't set")
-  io.make_folders("films")
-  io.save("films/largest.film", "fps 1\n" + "10000000\n".repeat(frame_count))
+  save_films()
 
   command = exec.any_program(program, ["--listen", "127.0.0.1:{port}", "--films", "films"])
   :started(server) = exec.start(command, exec.Start { output: :pipe, error: :inherit })
     else panic("the server didn't start")
   if Exec.stream(server, :output)?.next() is none { panic("the server didn't start") }
 
-  socket = net.connect("127.0.0.1", port)
-  var connection = listener.wrap_outgoing(socket.id(), 60s)
-  connection.send("films\n")
-  expect_line(edit connection, "films 1")
-  expect_line(edit connection, "film largest fps=1 frames=1000000 bytes=10000000000000")
+  _ = tasks.map_index(viewer_count + 1, i => {
+    socket = net.connect("127.0.0.1", port)
+    var connection = listener.wrap_outgoing(socket.id(), 60s)
+    if i == 0 { try_largest_films(edit connection) } else { watch_short_film(edit connection) }
+  })
 
   if exec.stop(server, :term, 10s) is not :exited(0) { panic("the server didn't stop cleanly") }
 }
 
-fn expect_line(edit connection: listener.Connection, expected: Str) {
-  line = connection.read_line(256).utf8_lossy()
+fn save_films() {
+  io.make_folders("films")
+  io.save("films/largest.film", "fps 1\n" + "10000000\n".repeat(most_frames))
+  io.save("films/short.film", "fps 25\n" + "{short_frame_size}\n".repeat(50))
+
+  // Each frame is smaller than the last, so the curve has a corner at every one.
+  var falling = "fps 1\n"
+  for frame in 0..most_frames { falling.add("{most_frames - frame}\n") }
+  io.save("films/falling.film", falling)
+}
+
+fn try_largest_films(edit connection: Connection) {
+  connection.send("plan largest speed=100000000 buffer=1000000000 delay=1000000000000\n")
+  expect_line(edit connection, "plan shortest=100 delay=1000000000000 peak=9999010 points=3")
+  expect_line(edit connection, "point 0 0")
+  expect_line(edit connection, "point 1000000000000 1000000000")
+  expect_line(edit connection, "point 1000999999000 10000000000000")
+
+  connection.send("plan largest speed=9999009 buffer=1000000000\n")
+  expect_line(edit connection, "refused frame=998991 reason=too-slow")
+
+  connection.send("plan falling speed=100000000 buffer=1000000000\n")
+  expect_line(edit connection, "plan shortest=10 delay=10 peak=100000000 points=1000001")
+  for _ in 0..most_frames { _ = read_line(edit connection) }
+  expect_line(edit connection, "point 999999010 500000500000")
+}
+
+// The film plays for two seconds. Each piece is one frame, and leaves as the one before it plays.
+fn watch_short_film(edit connection: Connection) {
+  started = Clock.monotonic()
+  var have = 0
+  while have < short_film_size {
+    position = "frame={have / short_frame_size} have={have}"
+    connection.send("play short speed=25000 buffer=8000 {position}\n")
+    expect_line(edit connection, "playing shortest=40 delay=40 peak=25000 from={have}")
+    have = receive_pieces(edit connection, have, started)
+  }
+}
+
+// Returns how much of the film has come. A busy machine may stall the server before the end.
+fn receive_pieces(edit connection: Connection, from: Int, started: MonotonicTime) -> Int {
+  var have = from
+  loop {
+    line = read_line(edit connection)
+    if line == "done sent={short_film_size}" and have == short_film_size { return have }
+    if line == "stalled sent={have}" { return have }
+
+    bytes = connection.read_exact(short_frame_size)
+    expected = "piece {have} {short_frame_size} {crc.crc32(0, bytes).hex(8)}"
+    if line != expected { panic("expected {expected}, but got {line}") }
+    if Clock.monotonic() - started < 40ms * (have / short_frame_size) { panic("a piece was early") }
+    have += short_frame_size
+  }
+}
+
+fn read_line(edit connection: Connection) -> Text { connection.read_line(256).utf8_lossy() }
+
+fn expect_line(edit connection: Connection, expected: Str) {
+  line = read_line(edit connection)
   if line != expected { panic("expected {expected}, but got {line}") }
 }
