@@ -17,3 +17,19 @@
 5. I'm only refused a film that no schedule could play, and I'm told the first frame that would fail.
 6. I get each byte of the film once, in order and with a checksum, at the pace of the plan.
 7. After a pause or an outage I carry on from the byte that I have, and these rules still hold.
+
+## Other rules
+- Films are read once, at the start. A bad file or name stops the server, with exit code 1.
+- A film's name is 1 to 64 ASCII letters, digits, `-` or `_`. Files that don't end in `.film` are ignored.
+- The frame rate is a whole number, so 23.976 is refused. A frame may be empty.
+- A byte of made-up film depends only on the film's name and its offset.
+- The server remembers nothing between plans, and takes the phone's word for what it has.
+- Any `play` stops the one before it on that connection, even if it's refused or gets an error.
+- Other commands are answered between pieces. The plan leaves no room for their replies.
+- An unknown, repeated or missing field is a bad command, as is a value that isn't a 64-bit number.
+- A viewer may be silent while a film is being sent. Otherwise, even in a pause, a minute's silence
+  closes the connection. So does a minute in which a send can't go out.
+- A viewer who closes their sending side has left, and the film stops.
+- The system's buffers can hide a short outage from the server, so a phone that runs dry asks for a
+  new plan, and doesn't wait for `stalled`.
+- The longest film sets how many viewers fit, since each is allowed 16 bytes a frame for its plan.

@@ -1,3 +1,93 @@
 # Smooth Film Pacing
 
-A TCP server that sends films to phones on the steadiest schedule that their speed and memory allow.
+A TCP server that sends films to phones with slow connections and little memory. From each frame's
+size and the phone's buffer, it plans the steadiest sending curve between running dry and
+overflowing, working ahead of action scenes. It then paces pieces of made-up film along that curve.
+
+## Running it
+
+    stet build
+    tmp/main --listen 127.0.0.1:9000 --films films
+
+In another terminal, with bash:
+
+    exec 3<>/dev/tcp/127.0.0.1/9000
+    echo 'plan lagos-chase speed=24000 buffer=262144 delay=5000' >&3
+    head -n 3 <&3
+
+This film's action scenes play at over 40,000 bytes a second, but the plan never needs 17,000:
+
+    plan shortest=45 delay=5000 peak=16796 points=8
+    point 0 0
+    point 31000 520662
+
+Each `NAME.film` in the folder begins with a line such as `fps 25`, and then has each frame's size in
+bytes, between spaces or line breaks. A film can have 1 to 240 frames a second, and up to 1,000,000
+frames of up to 10,000,000 bytes. There's no sign-in, so anyone who can connect may watch.
+
+## The protocol
+
+Commands are lines of up to 256 bytes. Times are in milliseconds, sizes and offsets are in bytes, and
+rates are in bytes a second. Frames are numbered from 0.
+
+| Command | Reply |
+|-|-|
+| `films` | `films COUNT`, then `film NAME fps=N frames=N bytes=N` for each |
+| `sizes NAME [frame=N]` | `sizes`, and on the same line the sizes of up to 1,000 frames from that one |
+| `plan NAME FIELDS` | `plan shortest=MS delay=MS peak=RATE points=COUNT`, then `point MS OFFSET` for each corner of the curve |
+| `play NAME FIELDS` | `playing shortest=MS delay=MS peak=RATE from=OFFSET`, then the pieces, then `done sent=OFFSET` |
+| `pause` | `paused sent=OFFSET`, or `paused` if nothing was being sent. No piece follows it |
+
+| Field | Meaning | Default |
+|-|-|-|
+| `speed=` | What the connection can carry, from 1 to 100,000,000 | required |
+| `buffer=` | What the phone can hold, from 1 to 1,000,000,000 | required |
+| `delay=` | Wait at least this long to start, which can lower the peak | the shortest delay |
+| `frame=` | The next frame to play | 0 |
+| `have=` | The offset up to which the phone has the film | the start of that frame |
+
+**Playing.** A piece is the line `piece OFFSET SIZE CRC` and then that many bytes, at most 4,096. CRC
+is their CRC-32, in hex. The phone starts its clock when `playing` arrives, and plays the first frame
+`delay` later. Frame `n` plays `n * 1000 / fps` after frame 0, rounded down, and then leaves the
+buffer. A plan has no slack for jitter. To allow a second, a phone can start a second late, and name
+a buffer that's smaller than its own by a second at its speed.
+
+**Pauses and outages.** The phone sends `play` again with `frame=` and `have=`, on the same
+connection or a new one, and gets a fresh plan. It does that after a pause, a lost connection, a bad
+checksum, a change of speed or running dry. Until the reply comes, it drops any piece that it has no
+room for. If the server falls over a second behind, it sends `stalled sent=OFFSET` and stops, and
+the phone carries on in the same way.
+
+**Refusals.** `refused frame=N reason=too-slow` names the first frame that would fail, however long
+the viewer waited. More speed or more memory would get past it. The reason is `frame-too-large` if
+that frame alone is larger than the buffer.
+
+**Errors.** `error unknown-film` and `error bad-FIELD min=N max=N` leave the connection open.
+`bye bad-command`, `bye idle`, `bye full` and `bye shutting-down` close it.
+
+## How sure it is
+
+Proved, for every film, speed, buffer and position:
+- The film can be played after the shortest delay, and no schedule can play it after a shorter one.
+- If a film is refused, no schedule or delay could play it up to and including the frame that's
+  named, and one could play all the frames before that.
+- Each piece of a plan is timed to leave before any frame that needs it plays, and fits in the
+  buffer even if it arrives at once. Pieces run out only at the end of the film.
+
+Checked on every call, by code that's proved to let no bad plan through: the curve covers every
+frame by its playing time, never exceeds the buffer or the speed, and no schedule with that delay has
+a lower peak, in whole bytes a second. A plan that failed would end that one connection.
+
+Only tested: that the planner's curve always passes that check and is the steadiest one, that pieces
+are spread along the curve and really leave on time, the checksums, pausing and stalling, and the
+reading and writing of commands and films' files.
+
+## The code
+
+| In src/ | |
+|-|-|
+| `film`, `catalog`, `footage` | Frames, the folder of films, and their made-up bytes |
+| `viewing` | The shortest delay, or the refusal. Its lemmas are in `proofs/` |
+| `funnel`, `curve`, `plan` | The taut curve, and the check that makes it a plan |
+| `pacing`, `stream` | Cutting a plan into pieces, and sending them on time |
+| `protocol`, `talk`, `main` | The lines, a connection, and the server |
