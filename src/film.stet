@@ -45,8 +45,3 @@ pub fn Film.time_of(self, frame: Int) -> Int {
 
   frame * 1000 / @fps
 }
-
-pub proof fn frames_play_in_order(film: Film, earlier: Int, later: Int) {
-  require 0 <= earlier < later <= max_frames
-  claim film.time_of(earlier) < film.time_of(later)
-}

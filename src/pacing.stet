@@ -48,6 +48,7 @@ fn first_frame_past(plan: Plan, offset: Offset) -> Int {
 
   var low = plan.viewing.first_frame, high = plan.viewing.film.frame_count() - 1
   while low < high {
+    // The curve passes the offset after the frame before `low` plays, and by the time `high` does.
     invariant planned_by(plan, high) > offset
     invariant low == plan.viewing.first_frame or planned_by(plan, low - 1) <= offset
 

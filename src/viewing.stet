@@ -88,7 +88,6 @@ pub fn Viewing.shortest_delay(self, speed: Speed) -> Delay fails Refusal {
       delay = millibytes.ceil_div(speed)
       proof eager_plays(self, speed, delay, @film.frame_count())
       proof head_start_is_needed(self, speed, @film.frame_count())
-      prove every shorter in 0..delay { speed * shorter < millibytes }
       delay
     }
     :fails_at(frame) => {

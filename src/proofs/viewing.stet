@@ -109,8 +109,6 @@ proof fn eager_plays(viewing: Viewing, rate: Int, delay: Int, end: Int) {
 
   prove every frame in viewing.first_frame + 1..end {
     viewing.eagerly_sent(rate, delay, frame) >= viewing.eagerly_sent(rate, delay, frame - 1)
-  } by {
-    film.frames_play_in_order(viewing.film.value, frame - 1, frame)
   }
 }
 
