@@ -165,6 +165,22 @@ test "viewers who watch at once each get their own plan" {
   })
 }
 
+// This one is short, so that it's tried in many more orders.
+test "one viewer's pause doesn't stop another's film" {
+  with_server(() => {
+    play = "play still speed=7000 buffer=700\n"
+    replies = simulate(
+      only: [],
+      () => tasks.all(
+        () => send("watching", play),
+        () => send("pausing", "play chase speed=2000 buffer=8000\npause\n"),
+      ),
+    )
+    expect replies.0.ends_with("done sent=700\n")
+    expect replies.1.ends_with("paused sent=4000\n")
+  })
+}
+
 test "a pause stops the film, and it's replanned from what the phone has" {
   with_server(() => {
     var phone = Phone("phone")
