@@ -110,6 +110,42 @@ test "a film arrives whole, in checked pieces, at the pace of its plan" {
   })
 }
 
+test "a film that's played with a longer delay is sent at the lower peak" {
+  with_server(() => {
+    var phone = Phone("phone")
+    phone.send("play chase speed=5000 buffer=9000 delay=5000\n", listen_for: 15s)
+    expect phone.lines == ["playing shortest=200 delay=5000 peak=1400 from=0", "done sent=16000"]
+    expect phone.arrivals == [
+      (0, 4096),
+      (2930, 7000),
+      (5000, 8400),
+      (6000, 9800),
+      (7000, 11_200),
+      (8000, 12_600),
+      (9000, 14_000),
+      (10_000, 15_000),
+      (11_000, 16_000),
+    ]
+  })
+}
+
+test "play and plan give the same answer for the same fields" {
+  fields = [
+    each("speed=1999 buffer=8000", "speed=5000 buffer=9000"),
+    each("", "delay=1", "delay=5000"),
+    each("", "frame=3", "have=2500", "frame=3 have=2500", "frame=3 have=4500"),
+  ].join(" ")
+  with_server(() => {
+    planned = send("planning", "plan chase {fields}\n")
+    played = send("playing", "play chase {fields}\n")
+    if planned.words().list() is ["plan", shortest, delay, peak, _, "point", "0", from, ..] {
+      expect played.starts_with("playing {shortest} {delay} {peak} from={from}\n")
+    } else {
+      expect played == planned
+    }
+  })
+}
+
 test "a refused film isn't sent" {
   with_server(() => {
     var phone = Phone("phone")

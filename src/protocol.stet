@@ -59,7 +59,42 @@ fn parse_fields(words: [Str], known_keys: [Str]) -> Map<Text, Int>? {
   fields
 }
 
+// Whether the phone could be at this place in the film, and each number is in its range.
+pub spec fn Request.is_valid(self, films: Catalog) -> Bool {
+  films.get(@name) is some(film)
+    and 1 <= @speed <= max_speed
+    and 1 <= @buffer <= max_buffer
+    and 0 <= @delay <= max_delay
+    and 0 <= @frame < film.frame_count()
+    and if @have is some(have) {
+      0 <= have - film.start_of(@frame) <= @buffer and have <= film.size()
+    }
+}
+
+// Whether this is the film, the buffer and the place that the viewer named.
+pub spec fn Request.names(self, films: Catalog, viewing: Viewing) -> Bool {
+  films.get(@name) is some(film)
+    and identical(viewing.film, film)
+    and viewing.buffer == @buffer
+    and viewing.first_frame == @frame
+    and viewing.have == (@have else film.start_of(@frame))
+}
+
+// Whether the plan follows every field of the request.
+pub spec fn Request.is_met_by(self, films: Catalog, plan: Plan) -> Bool {
+  @names(films, plan.viewing)
+    and plan.viewing.shortest_delay(@speed) returns shortest
+    and plan.shortest_delay == shortest
+    and plan.delay == max(shortest, @delay)
+    and plan.peak_rate <= @speed
+}
+
 pub fn Request.check(self, films: Catalog) -> Order fails Problem {
+  claim succeeds == @is_valid(films)
+  claim if succeeds {
+    @names(films, result.viewing) and result.speed == @speed and result.delay == @delay
+  }
+
   film = films.get(@name) else fail :unknown_film
   speed = Speed.of(@speed) else fail :out_of_range("speed", 1, max_speed)
   buffer = Buffer.of(@buffer) else fail :out_of_range("buffer", 1, max_buffer)

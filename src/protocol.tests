@@ -17,9 +17,10 @@ test "any numbers in a request are either planned or turned down" (
   frame: Int,
   have: Int,
 ) {
-  line = "play count speed={speed} buffer={buffer} delay={delay} frame={frame} have={have}"
-  some(:play(request)) = parse_command(line) else panic("it's a valid command")
-  expect request == Request { name: "count", speed, buffer, delay, frame, have }
+  fields = "speed={speed} buffer={buffer} delay={delay} frame={frame} have={have}"
+  request = Request { name: "count", speed, buffer, delay, frame, have }
+  expect parse_command("play count {fields}") == :play(request)
+  expect parse_command("plan count {fields}") == :plan(request)
 
   order = request.check(counting_film(20)) catch _ { return }
   plan = Plan(order.viewing, order.speed, order.delay) catch _ { return }

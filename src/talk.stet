@@ -30,6 +30,15 @@ pub fn options(films: Catalog) -> listener.Options {
 }
 
 pub fn handle_connection(edit connection: listener.Connection, films: Catalog) {
+  // `plan` and `play` both give the plan that the latest command's fields ask for.
+  claim before protocol.plan_line(plan) {
+    last protocol.parse_command returned some(:plan(request)) and request.is_met_by(films, plan)
+  }
+
+  claim before Stream.new(plan, _) {
+    last protocol.parse_command returned some(:play(request)) and request.is_met_by(films, plan)
+  }
+
   var playing: Stream? = none
   loop {
     if edit playing is some(stream) and stream.send_until_command(edit connection) is :ended {
@@ -70,6 +79,8 @@ fn start_stream(edit connection: listener.Connection, films: Catalog, request: R
 
 // Returns none if there's no plan, after telling the viewer why.
 fn plan_or_refuse(edit connection: listener.Connection, films: Catalog, request: Request) -> Plan? {
+  claim if succeeds and result is some(plan) { request.is_met_by(films, plan) }
+
   order = request.check(films) catch problem {
     connection.send(protocol.problem_line(problem))
     return none
