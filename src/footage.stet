@@ -11,6 +11,8 @@ pub type Footage { seed: u32 }
 pub fn Footage.new(name: Str) -> Footage { Footage { seed: crc.crc32(0, name) } }
 
 pub fn Footage.read(self, offset: Offset, size: Size) -> List<u8> {
+  claim result.size == size
+
   var bytes = List<u8>()
   for block in offset / block_size..(offset + size).ceil_div(block_size) {
     var rng = random.stream(@seed, block)

@@ -11,16 +11,36 @@ const max_lateness = 1s
 const never_woken = tasks.Notify.new()  // Only the viewer and the clock end a stream's waits.
 
 pub type Stream { plan: Plan, footage: Footage, started: MonotonicTime, pub readonly sent: Offset }
+  claim @plan.viewing.have <= @sent <= @plan.viewing.film.size()
 
 pub type Progress = has_command | ended
 
 // The plan's clock starts now.
 pub fn Stream.new(take plan: Plan, footage: Footage) -> Stream {
+  claim identical(result.plan, plan) and result.sent == plan.viewing.have
+
   Stream { sent: plan.viewing.have, plan, footage, started: Clock.monotonic() }
 }
 
 pub fn Stream.send_until_command(edit self, edit connection: listener.Connection) -> Progress {
+  // Each piece is the plan's, and the clock has just shown that it's due and at most a second late.
+  claim before protocol.piece_message(offset, bytes) {
+    pacing.piece_at(old @plan, offset) is some(piece)
+      and bytes.size == piece.size
+      and last Clock.monotonic returned now
+      and 0s <= now - (old @started + Duration.from_ms(piece.send_at)) <= 1s
+  }
+
+  // No byte is skipped or repeated, and `done` means that they've all been sent.
+  claim before protocol.piece_message(offset, _) { is_sent_up_to(offset, old @sent) }
+  claim if succeeds { is_sent_up_to(@sent, old @sent) }
+  claim before protocol.done_line(sent) {
+    is_sent_up_to(sent, old @sent) and sent == (old @plan).viewing.film.size()
+  }
+
   while pacing.piece_at(@plan, @sent) is some(piece) {
+    invariant is_sent_up_to(@sent, old @sent)
+
     connection.flush()
     connection.mark_idle()  // A shutdown can end the stream between any two pieces.
     if listener.is_draining() { fail listener.EndReason.draining }
@@ -49,6 +69,12 @@ pub fn Stream.send_until_command(edit self, edit connection: listener.Connection
 
   connection.send(protocol.done_line(@sent))
   :ended
+}
+
+// Whether this is where the latest piece ended, or else where the sending was to start.
+spec fn is_sent_up_to(end: Int, start: Int) -> Bool {
+  (protocol.piece_message never called and end == start)
+    or (last protocol.piece_message(offset, bytes) returned _ and end == offset + bytes.size)
 }
 
 // Whether reading a line would end without waiting, because it's all here or is already too long.

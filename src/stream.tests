@@ -1,0 +1,38 @@
+import fake_net
+import ./film { Film }
+import ./wire { Wire, with_film }
+
+with fake_net
+
+// A piece of 1,000 bytes is due every 100 ms, and the network has room for just one. So while the
+// phone isn't reading, the send at 200 ms waits, and holds up the piece that's due at 300 ms.
+fn with_late_piece(lateness: Duration, scenario: fn(edit Wire)) {
+  with_film(Frozen.of(Film(10, List.filled(50, 1000))), 1100, () => {
+    var wire = Wire()
+    wire.send("play film speed=10000 buffer=20000")
+    expect wire.next(1s) == :line("playing shortest=100 delay=100 peak=10000 from=0")
+    expect wire.next(1s) == :piece(0, 1000)
+    _ = tasks.sleep(300ms + lateness)
+    expect wire.next(1s) == :piece(1000, 1000) and wire.next(1s) == :piece(2000, 1000)
+    scenario(edit wire)
+  })
+}
+
+test "a server that's a second behind catches up, and then keeps to the plan" {
+  with_late_piece(1s, wire => {
+    resumed = Clock.monotonic()
+    for piece in 3..50 {
+      expect wire.next(1s) == :piece(1000 * piece, 1000)
+      expect Clock.monotonic() - resumed == 100ms * max(piece - 13, 0)
+    }
+
+    expect wire.next(1s) == :line("done sent=50000")
+  })
+}
+
+test "a server that's over a second behind says so, and sends no more" {
+  with_late_piece(each(1001ms, 15s, 59s), wire => {
+    expect wire.next(1s) == :line("stalled sent=3000")
+    expect wire.next(30s) is none
+  })
+}

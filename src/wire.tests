@@ -1,0 +1,64 @@
+// Serves one film on a network that takes no time. A scene only sees what has arrived when the
+// server goes quiet, but these tests see each piece in the millisecond that it leaves.
+import crc
+import fake_net
+import net
+import tasks
+import server/listener { Connection }
+import ./catalog { Catalog }
+import ./film { Film }
+import ./footage { Footage }
+import ./talk
+
+const port = 9000
+const never_woken = tasks.Notify.new()
+
+// The film is called `film`. The server's sends wait once `in_transit` bytes are unread.
+pub fn with_film(film: Frozen<Film>, in_transit: Int, scenario: fn()) {
+  fake_net.Network.set_faults(fake_net.Faults { ..fake_net.no_faults, buffer_bytes: in_transit })
+  films: Catalog = Map.of_pairs([("film", film)])
+  tasks.cancel_when(
+    () => {
+      _ = tasks.sleep(1ms)
+      scenario()
+    },
+    () => {
+      _ = listener.serve(
+        "127.0.0.1",
+        port,
+        talk.options(films),
+        _ => {},
+        connection => talk.handle_connection(edit connection, films),
+        talk.send_goodbye,
+      )
+    },
+  )
+}
+
+pub type Message = piece(offset: Int, size: Int) | line(Text)
+
+pub unique type Wire { socket: net.Conn, connection: Connection }
+
+pub fn Wire.new() -> Wire {
+  socket = net.connect("127.0.0.1", port)
+  connection = listener.wrap_outgoing(socket.id(), forever)
+  Wire { socket, connection }
+}
+
+pub fn Wire.send(edit self, line: Str) {
+  @connection.send("{line}\n")
+  @connection.flush()
+}
+
+// Returns none if nothing comes in time. A piece's bytes and checksum are checked here.
+pub fn Wire.next(edit self, timeout: Duration) -> Message? {
+  if @connection.wait_for_input_or(never_woken, timeout, () => false) is not :input { return none }
+  line = @connection.read_line(256).utf8_lossy()
+  ["piece", offset, size, checksum] = line.words().list() else return :line(line)
+  bytes = @connection.read_exact(number(size))
+  expect bytes == Footage("film").read(number(offset), bytes.size)
+  expect checksum == crc.crc32(0, bytes).hex(8)
+  :piece(number(offset), bytes.size)
+}
+
+fn number(word: Str) -> Int { word.to_int() else panic("{word} isn't a number") }
