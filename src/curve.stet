@@ -1,4 +1,6 @@
 // A sending curve: how far into the film the server has got at each millisecond.
+part proofs/curve
+
 import ./film { Offset }
 
 pub type Time = Int where 0 <= it <= 1 << 42
@@ -7,7 +9,9 @@ pub data Point { time: Time, offset: Offset }
 // The curve runs straight from each corner to the next, and is level after the last.
 pub type Curve { pub readonly corners: List<Point> } where corners.size >= 1
   claim @corners[0].time == 0
-  claim every i in 1..@corners.size { goes_forward(@corners[i - 1], @corners[i]) }
+  claim every j in 0..@corners.size {
+    every i in 0..j { goes_forward(@corners[i], @corners[j]) }
+  }
 
 fn goes_forward(from: Point, to: Point) -> Bool { from.time < to.time and from.offset <= to.offset }
 
@@ -24,12 +28,56 @@ pub fn Curve.through(take corners: List<Point>) -> Curve? {
 // The whole bytes that the curve has reached by this time.
 pub fn Curve.offset_at(self, time: Time) -> Offset {
   claim if time == 0 { result == @corners[0].offset }
+  claim if time >= @end().time { result == @end().offset }
+  claim every i in 1..@corners.size {
+    (from, to) = (@corners[i - 1], @corners[i])
+    if from.time <= time <= to.time {
+      excess(from, to, time, result) <= 0 < excess(from, to, time, result + 1)
+    }
+  }
 
   next = @corners.partition_point(corner => corner.time <= time)
   from = @corners[next - 1]
   to = @corners.get(next) else return from.offset
   rise = (to.offset - from.offset).mul_div(time - from.time, to.time - from.time, :floor) else never
   from.offset + rise
+}
+
+// The same, but with any byte that the curve is partway through.
+pub fn Curve.begun_at(self, time: Time) -> Offset {
+  claim if time == 0 { result == @corners[0].offset }
+  claim if time >= @end().time { result == @end().offset }
+  claim every i in 1..@corners.size {
+    (from, to) = (@corners[i - 1], @corners[i])
+    if from.time <= time <= to.time {
+      excess(from, to, time, result - 1) < 0 <= excess(from, to, time, result)
+    }
+  }
+
+  next = @corners.partition_point(corner => corner.time <= time)
+  from = @corners[next - 1]
+  to = @corners.get(next) else return from.offset
+  left = (to.offset - from.offset).mul_div(to.time - time, to.time - from.time, :floor) else never
+  to.offset - left
+}
+
+// The millisecond in which the curve begins the byte at this offset.
+pub fn Curve.time_of(self, offset: Offset) -> Time {
+  require @corners[0].offset <= offset < @end().offset
+  claim result < @end().time and @begun_at(result) <= offset < @begun_at(result + 1)
+
+  next = @corners.partition_point(corner => corner.offset <= offset)
+  (from, to) = (@corners[next - 1], @corners[next])
+  rise = to.offset - from.offset
+  wait = (to.time - from.time).mul_div(offset - from.offset, rise, :floor) else never
+  from.time + wait
+}
+
+pub fn Curve.end(self) -> Point { @corners[@corners.size - 1] }
+
+// How far an offset is above the line through two points, times the time between those points.
+pub spec fn excess(from: Point, to: Point, time: Int, offset: Int) -> Int {
+  (offset - from.offset) * (to.time - from.time) - (to.offset - from.offset) * (time - from.time)
 }
 
 // The rate of the steepest stretch, rounded up to whole bytes a second.

@@ -2,9 +2,11 @@ fn curve(corners: [(Time, Offset)]) -> Curve? {
   Curve.through(corners.map(((time, offset)) => Point { time, offset }))
 }
 
-test "a curve is straight between its corners, rounded down, and level after them" {
+test "a curve is straight between its corners, and level after them" {
   example = curve([(0, 10), (3, 20), (5, 20), (6, 21)]) else panic("it's a valid curve")
   expect List.filled_by(8, time => example.offset_at(time)) == [10, 13, 16, 20, 20, 20, 21, 21]
+  expect List.filled_by(8, time => example.begun_at(time)) == [10, 14, 17, 20, 20, 20, 21, 21]
+  expect [10, 13, 14, 19, 20].map(offset => example.time_of(offset)) == [0, 0, 1, 2, 5]
   expect example.peak_rate() == 3334
 }
 

@@ -1,8 +1,10 @@
 // Cuts a plan into pieces, and says when to send each.
 //
 // A piece leaves when the curve reaches its first byte, so on a connection that's as fast as the
-// curve, it has arrived when the curve reaches its last. It never spans the moment that a frame
-// plays, so it also fits in the buffer if it arrives at once.
+// curve, each of its bytes has arrived when the curve passes it. It ends with the byte that the
+// curve has begun as the next frame plays, so it also fits in the buffer if it arrives at once.
+part proofs/pacing
+
 import ./curve { Time }
 import ./film { Offset }
 import ./plan { Plan }
@@ -30,13 +32,18 @@ pub fn piece_at(plan: Plan, offset: Offset) -> Piece? {
   }
 
   if offset == plan.viewing.film.size() { return none }
-  frame = first_frame_past(plan, offset)
-  from_time = if frame == plan.viewing.first_frame { 0 } else { plan.play_time(frame - 1) }
-  to_time = plan.play_time(frame)
-  from = plan.curve.offset_at(from_time)
-  to = plan.curve.offset_at(to_time)
-  wait = (to_time - from_time).mul_div(offset - from, to - from, :floor) else never
-  Piece { offset, size: min(to - offset, max_piece_size), send_at: from_time + wait }
+  proof curve.never_goes_back(plan.curve, 0, plan.play_time(film.frame_count() - 1))
+  send_at = plan.curve.time_of(offset)
+  next_frame = first_frame_past(plan, offset)
+  prove every frame in plan.viewing.first_frame..film.frame_count() {
+    (plan.play_time(frame) > send_at) == (frame >= next_frame)
+      and (frame >= next_frame or film.end_of(frame) <= offset)
+  } by {
+    plays_after(plan, frame, next_frame, offset, send_at)
+  }
+
+  end = min(planned_by(plan, next_frame), offset + max_piece_size)
+  Piece { offset, size: end - offset, send_at }
 }
 
 // Finds the first frame that plays after the curve has gone past this offset.
@@ -47,6 +54,7 @@ fn first_frame_past(plan: Plan, offset: Offset) -> Int {
   claim result == plan.viewing.first_frame or planned_by(plan, result - 1) <= offset
 
   var low = plan.viewing.first_frame, high = plan.viewing.film.frame_count() - 1
+  proof curve.never_goes_back(plan.curve, 0, plan.play_time(high))
   while low < high {
     // The curve passes the offset after the frame before `low` plays, and by the time `high` does.
     invariant planned_by(plan, high) > offset
@@ -59,4 +67,4 @@ fn first_frame_past(plan: Plan, offset: Offset) -> Int {
   low
 }
 
-fn planned_by(plan: Plan, frame: Int) -> Offset { plan.curve.offset_at(plan.play_time(frame)) }
+fn planned_by(plan: Plan, frame: Int) -> Offset { plan.curve.begun_at(plan.play_time(frame)) }

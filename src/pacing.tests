@@ -24,6 +24,12 @@ test "a long stretch is cut into pieces that are spread over it" {
   ]
 }
 
+test "a byte that takes several frames to arrive leaves before them" {
+  film = Frozen.of(Film(4, [0, 0, 0, 0, 1]))
+  plan = Plan(Viewing { film, buffer: 1, first_frame: 0, have: 0 }, 1, 0)
+  expect all_pieces(plan) == [Piece { offset: 0, size: 1, send_at: 0 }]
+}
+
 type Scale = Int where 1 <= it <= 1000
 
 test "the pieces neither overflow a fast link nor run dry on one at the peak rate" (
@@ -52,8 +58,7 @@ test "the pieces neither overflow a fast link nor run dry on one at the peak rat
     }
 
     queued = max(queued - plan.peak_rate * (plays_at - now), 0)
-
-    // Only whole bytes are sent, so the link may be partway through the last.
-    expect have + sent.sum(piece => piece.size) - queued / 1000 >= sizes[..frame + 1].sum()
+    arrived = 1000 * (have + sent.sum(piece => piece.size)) - queued
+    expect arrived >= 1000 * sizes[..frame + 1].sum()
   }
 }

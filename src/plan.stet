@@ -15,7 +15,7 @@ pub type Plan {
   // It starts from what the phone has, never lets it run dry, and never overflows it.
   claim @curve.offset_at(0) == @viewing.have
   claim every frame in @viewing.first_frame..@viewing.film.frame_count() {
-    is_safe(@viewing, frame, @curve.offset_at(@viewing.time_of(frame) + @delay))
+    is_safe(@viewing, frame, @curve, @viewing.time_of(frame) + @delay)
   }
 
   // It keeps within its peak rate, and no schedule with this delay keeps within a lower one.
@@ -24,10 +24,11 @@ pub type Plan {
     not @viewing.plays(schedule, @peak_rate - 1, @delay, @viewing.film.frame_count())
   }
 
-// Whether the phone may have the film up to this offset as the frame plays.
-pub spec fn is_safe(viewing: Viewing, frame: Int, offset: Int) -> Bool {
-  viewing.film.end_of(frame) <= offset <= viewing.film.size()
-    and offset - viewing.film.start_of(frame) <= viewing.buffer
+// Whether the frame can play at this time. A byte takes up room as soon as it begins to arrive.
+pub spec fn is_safe(viewing: Viewing, frame: Int, curve: Curve, time: Time) -> Bool {
+  curve.offset_at(time) >= viewing.film.end_of(frame)
+    and curve.begun_at(time) <= viewing.film.size()
+    and curve.begun_at(time) - viewing.film.start_of(frame) <= viewing.buffer
 }
 
 // The plan starts after the shortest delay, or after `wanted_delay` if that's longer.
@@ -73,9 +74,9 @@ fn taut_corners(viewing: Viewing, delay: Delay) -> List<Point> {
 fn is_safe_curve(viewing: Viewing, delay: Delay, curve: Curve) -> Bool {
   Viewing { film, buffer, first_frame, have } = viewing
   for frame in first_frame..film.frame_count() {
-    offset = curve.offset_at(viewing.time_of(frame) + delay)
-    if offset < film.end_of(frame) { return false }
-    if offset > min(film.start_of(frame) + buffer, film.size()) { return false }
+    time = viewing.time_of(frame) + delay
+    if curve.offset_at(time) < film.end_of(frame) { return false }
+    if curve.begun_at(time) > min(film.start_of(frame) + buffer, film.size()) { return false }
   }
 
   curve.offset_at(0) == have

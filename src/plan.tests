@@ -47,6 +47,13 @@ test "the check rejects a curve that's a byte out" {
   expect is_safe_curve(viewing, 1000, curve) == is_right
 }
 
+test "the check rejects a curve that's part of a byte over the buffer" {
+  viewing = Viewing { film: Frozen.of(Film(1, [5, 5])), buffer: 7, first_frame: 0, have: 0 }
+  (time, is_right) = each((1429, true), (1428, false))
+  curve = Curve.through([Point { time: 0, offset: 0 }, Point { time, offset: 10 }])
+  expect is_safe_curve(viewing, 1000, curve else panic("it's a valid curve")) == is_right
+}
+
 type ShortDelay = Int where 0 <= it <= 3000
 
 test "a simulated phone plays the plan, and nothing slower" (case: Case, wanted: ShortDelay) {
