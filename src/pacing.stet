@@ -19,8 +19,16 @@ pub fn Piece.end(self) -> Int { @offset + @size }
 pub fn piece_at(plan: Plan, offset: Offset) -> Piece? {
   require plan.viewing.have <= offset <= plan.viewing.film.size()
   spec film = plan.viewing.film
+  claim never panics
+  claim terminates
   claim (result is none) == (offset == film.size())
   claim if result is some(piece) { piece.offset == offset and piece.end() <= film.size() }
+
+  // It leaves in the millisecond in which the curve begins its first byte.
+  claim if result is some(piece) {
+    piece.send_at < plan.curve.end().time
+      and plan.curve.begun_at(piece.send_at) <= offset < plan.curve.begun_at(piece.send_at + 1)
+  }
 
   // It leaves before any frame that needs it plays, and fits beside those that are yet to play.
   claim if result is some(piece) {
@@ -44,6 +52,61 @@ pub fn piece_at(plan: Plan, offset: Offset) -> Piece? {
 
   end = min(planned_by(plan, next_frame), offset + max_piece_size)
   Piece { offset, size: end - offset, send_at }
+}
+
+// Pieces are timed in order, and all that leaves from one piece up to another keeps to the peak
+// rate, counting the whole of the milliseconds in which those two leave.
+pub proof fn pieces_keep_to_the_peak(plan: Plan, from: Offset, to: Offset) {
+  require plan.viewing.have <= from <= to < plan.viewing.film.size()
+  claim piece_at(plan, from) is some(first)
+    and piece_at(plan, to) is some(second)
+    and first.send_at <= second.send_at
+    and 1000 * (to - from) <= plan.peak_rate * (second.send_at + 1 - first.send_at)
+
+  if piece_at(plan, from) is some(first) and piece_at(plan, to) is some(second) {
+    if first.send_at > second.send_at {
+      curve.never_goes_back(plan.curve, second.send_at + 1, first.send_at)
+    }
+
+    curve.never_goes_back(plan.curve, 0, second.send_at + 1)
+    curve.keeps_to_rate(plan.curve, plan.peak_rate, first.send_at, second.send_at + 1)
+  }
+}
+
+// Whether these are the plan's first pieces, each starting where the one before it ended.
+pub spec fn are_first_pieces(plan: Plan, pieces: [Piece]) -> Bool {
+  every i, piece in pieces {
+    plan.viewing.have <= piece.offset <= plan.viewing.film.size()
+      and piece.offset == (if i == 0 { plan.viewing.have } else { pieces[i - 1].end() })
+      and piece_at(plan, piece.offset) == piece
+  }
+}
+
+// When a link of this rate starts to carry a piece, which waits for those ahead of it. The time is
+// multiplied by the rate, so that it needn't be rounded.
+pub spec fn link_start(pieces: [Piece], rate: Int, i: Int) -> Int {
+  decreases i
+
+  if i < 0 or i >= pieces.size { return 0 }
+  free_at = if i == 0 { 0 } else { link_start(pieces, rate, i - 1) + 1000 * pieces[i - 1].size }
+  max(free_at, rate * pieces[i].send_at)
+}
+
+// On a link of the peak rate or more, each piece starts in time for the rest of any frame that
+// needs it to follow. So for the piece with a frame's last byte, this says that the frame is in
+// time.
+pub proof fn frames_arrive_in_time(plan: Plan, pieces: [Piece], rate: Int, i: Int, frame: Int) {
+  require are_first_pieces(plan, pieces), rate >= plan.peak_rate, 0 <= i < pieces.size
+  require plan.viewing.first_frame <= frame < plan.viewing.film.frame_count()
+  require pieces[i].offset < plan.viewing.film.end_of(frame)
+  decreases i
+  claim link_start(pieces, rate, i) + 1000 * (plan.viewing.film.end_of(frame) - pieces[i].offset)
+    <= rate * plan.play_time(frame)
+
+  if i > 0 { frames_arrive_in_time(plan, pieces, rate, i - 1, frame) }
+  prove pieces[i].send_at < plan.play_time(frame)
+  curve.keeps_to_rate(plan.curve, plan.peak_rate, pieces[i].send_at, plan.play_time(frame))
+  mul_monotonic(plan.peak_rate, rate, plan.play_time(frame) - pieces[i].send_at)
 }
 
 // Finds the first frame that plays after the curve has gone past this offset.
