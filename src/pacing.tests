@@ -1,5 +1,5 @@
 import ./film { Film }
-import ./model { Case }
+import ./model { Case, Model }
 import ./viewing { Viewing }
 
 fn all_pieces(plan: Plan) -> List<Piece> {
@@ -37,16 +37,14 @@ test "the pieces neither overflow a fast link nor run dry on one at the peak rat
   scale: Scale,
 ) {
   // The larger scales need several pieces for a frame.
-  sizes = case.sizes.map(size => size * scale)
-  (buffer, first_frame) = (case.buffer * scale, case.first_frame())
-  have = sizes[..first_frame].sum() + case.buffered() * scale
-  film = Frozen.of(Film(case.fps, sizes.map(size => size)))
-  plan = Plan(Viewing { film, buffer, first_frame, have }, case.speed * scale, 0) catch _ { return }
+  model = case.model(scale)
+  Model { sizes, buffer, have, .. } = model
+  plan = Plan(model.viewing(), case.speed * scale, 0) catch _ { return }
   pieces = all_pieces(plan)
   expect have + pieces.sum(piece => piece.size) == sizes.sum()
 
-  for frame in first_frame..sizes.size {
-    plays_at = plan.delay + case.time_of(frame)
+  for frame in model.frame..sizes.size {
+    plays_at = plan.delay + model.time_of(frame)
     sent = pieces.filter(piece => piece.send_at < plays_at)
     expect have + sent.sum(piece => piece.size) - sizes[..frame].sum() <= buffer
 

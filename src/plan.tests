@@ -57,18 +57,19 @@ test "the check rejects a curve that's part of a byte over the buffer" {
 type ShortDelay = Int where 0 <= it <= 3000
 
 test "a simulated phone plays the plan, and nothing slower" (case: Case, wanted: ShortDelay) {
-  plan = Plan(case.viewing(), case.speed, wanted) catch refusal {
-    expect case.first_late_frame(case.speed, max_delay) == refusal.frame
+  model = case.model()
+  plan = Plan(model.viewing(), case.speed, wanted) catch refusal {
+    expect model.first_late_frame(case.speed, max_delay) == refusal.frame
     return
   }
 
-  for frame in case.first_frame()..case.sizes.size {
-    held = plan.curve.offset_at(plan.delay + case.time_of(frame)) - case.sizes[..frame].sum()
+  for frame in model.frame..case.sizes.size {
+    held = plan.curve.offset_at(plan.delay + model.time_of(frame)) - case.sizes[..frame].sum()
     expect case.sizes[frame] <= held <= case.buffer
   }
 
-  expect case.first_late_frame(plan.peak_rate, plan.delay) is none
-  expect plan.peak_rate == 0 or case.first_late_frame(plan.peak_rate - 1, plan.delay) is not none
+  expect model.first_late_frame(plan.peak_rate, plan.delay) is none
+  expect plan.peak_rate == 0 or model.first_late_frame(plan.peak_rate - 1, plan.delay) is not none
 }
 
 test "long films with key frames and uneven scenes always pass the plan's checks" {

@@ -33,11 +33,12 @@ test "the largest numbers don't overflow" {
 }
 
 test "the delay and the refusal agree with a simulated phone" (case: Case) {
-  delay = case.viewing().shortest_delay(case.speed) catch refusal {
-    expect case.first_late_frame(case.speed, max_delay) == refusal.frame
+  model = case.model()
+  delay = model.viewing().shortest_delay(case.speed) catch refusal {
+    expect model.first_late_frame(case.speed, max_delay) == refusal.frame
     return
   }
 
-  expect case.first_late_frame(case.speed, delay) is none
-  expect delay == 0 or case.first_late_frame(case.speed, delay - 1) is not none
+  expect model.first_late_frame(case.speed, delay) is none
+  expect delay == 0 or model.first_late_frame(case.speed, delay - 1) is not none
 }
