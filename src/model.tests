@@ -23,7 +23,8 @@ pub fn Model.first_late_frame(self, rate: Int, delay: Int) -> Int? {
   var millibytes = 1000 * (@have - @start_of(@frame)), now = 0
   for frame in @frame..@sizes.size {
     plays_at = delay + @time_of(frame)
-    millibytes = min(millibytes + rate * (plays_at - now), 1000 * @buffer) - 1000 * @sizes[frame]
+    unlimited = millibytes + i128(rate) * (plays_at - now)
+    millibytes = Int(min(unlimited, 1000 * @buffer)) - 1000 * @sizes[frame]
     now = plays_at
     if millibytes < 0 { return frame }
   }

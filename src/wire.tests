@@ -4,6 +4,7 @@ import crc
 import fake_net
 import net
 import tasks
+import server/fakes
 import server/listener { Connection }
 import ./catalog { Catalog }
 import ./film { Film }
@@ -16,23 +17,27 @@ const never_woken = tasks.Notify.new()
 // The film is called `film`. The server's sends wait once `in_transit` bytes are unread.
 pub fn with_film(film: Frozen<Film>, in_transit: Int, scenario: fn()) {
   fake_net.Network.set_faults(fake_net.Faults { ..fake_net.no_faults, buffer_bytes: in_transit })
-  films: Catalog = Map.of_pairs([("film", film)])
   tasks.cancel_when(
     () => {
       _ = tasks.sleep(1ms)
       scenario()
     },
-    () => {
-      _ = listener.serve(
-        "127.0.0.1",
-        port,
-        talk.options(films),
-        _ => {},
-        connection => talk.handle_connection(edit connection, films),
-        talk.send_goodbye,
-      )
-    },
+    () => serve(Map.of_pairs([("film", film)])),
   )
+}
+
+fn serve(films: Catalog) {
+  // The default fake would shut the server down after 100 seconds.
+  with net.Signal = fakes.FakeSignal { at_ms: 1 << 53 } {
+    _ = listener.serve(
+      "127.0.0.1",
+      port,
+      talk.options(films),
+      _ => {},
+      connection => talk.handle_connection(edit connection, films),
+      talk.send_goodbye,
+    )
+  }
 }
 
 pub type Message = piece(offset: Int, size: Int) | line(Text)

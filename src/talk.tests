@@ -1,0 +1,85 @@
+// Rule 7: whenever a film is interrupted, it carries on, and all the rules still hold.
+import fake_net
+import random
+import ./model { Case, Model }
+import ./player { Player, least }
+import ./viewing { max_delay }
+import ./wire { with_film }
+
+with fake_net
+
+type Interruption = pause | change_of_speed | outage | lost_connection
+
+data Stint {
+  speed_percent: Int where 50 <= it <= 400,  // of the least that plays the whole film
+  wanted_delay: Int where 0 <= it <= 3000,
+  thousandths: Int where 0 <= it <= 999,  // how much of the plan is watched
+  interruption: Interruption,
+  gap_ms: Int where 0 <= it <= 30_000,
+}
+
+// Watches the film in these stints, and then to its end. Returns how often it was interrupted.
+fn watch(model: Model, stints: [Stint]) -> Int {
+  speed = max(least(rate => model.first_late_frame(rate, max_delay) is none), 1)
+  var interruptions = 0
+  with_film(model.viewing().film, 5000, () => {
+    var player = Player(model)
+    for stint in stints {
+      new_speed = max(speed * stint.speed_percent / 100, 1)
+      var playback = player.play(new_speed, stint.wanted_delay) else {
+        expect stint.speed_percent < 100
+        continue
+      }
+
+      player.watch(edit playback, stint.thousandths)
+      if playback.is_all_sent { return }
+      gap = 1ms * stint.gap_ms
+      match stint.interruption {
+        :pause => player.pause(edit playback, gap)
+        :change_of_speed => {}
+        :outage => player.sit_out(playback, gap)
+        :lost_connection => {
+          player.reconnect()
+          player.sit_out(playback, gap)
+        }
+      }
+
+      if playback.is_all_sent { return }
+      interruptions += 1
+    }
+
+    var playback = player.play(speed, 0) else panic("a film that fitted is now refused")
+    player.watch(edit playback, 1001)
+    expect playback.is_all_sent and player.model.frame == model.sizes.size
+  })
+
+  interruptions
+}
+
+type Scale = Int where 1 <= it <= 300
+type Stints = List<Stint> where it.size <= 6
+
+test "a phone never overflows or runs dry, however it's interrupted" (
+  case: Case,
+  scale: Scale,
+  stints: Stints,
+) {
+  buffer = max(case.buffer, case.sizes.max() else never)
+  _ = watch(Case { ..case, buffer }.model(scale), stints)
+}
+
+// Generated cases tend to be short and to end early, so here every interruption is sure to happen.
+test "a film with action scenes carries on after each kind of interruption" {
+  var rng = random.new(each(0..4))
+  sizes = List.filled_by(120, frame => rng.below(if frame / 20 % 3 == 1 { 6000 } else { 500 }))
+  stints = List.filled_by(12, i => Stint {
+    speed_percent: rng.between(100, 200),
+    wanted_delay: rng.below(2) * rng.below(3000),
+    thousandths: rng.between(50, 250),
+    interruption: Interruption.all[i % 4],
+    gap_ms: if i < 8 { rng.below(100) } else { rng.between(1000, 3000) },
+  })
+
+  model = Model { fps: each(24, 240), sizes, buffer: 7000, frame: 0, have: 0 }
+  expect watch(model, stints) == 12
+}
