@@ -98,6 +98,32 @@ pub fn Viewing.shortest_delay(self, speed: Speed) -> Delay fails Refusal {
   }
 }
 
+// A film that was accepted is never refused from later on, however little the phone has by then.
+pub proof fn can_always_carry_on(viewing: Viewing, later: Viewing, speed: Speed) {
+  require identical(later.film, viewing.film), later.buffer == viewing.buffer
+  require later.first_frame >= viewing.first_frame
+  claim if viewing.shortest_delay(speed) succeeds { later.shortest_delay(speed) succeeds }
+
+  if viewing.shortest_delay(speed) returns delay and later.need_at(speed) is :fails_at(frame) {
+    schedule_keeps_up(viewing, viewing.eager_schedule(speed, delay), speed, delay)
+    keeping_up_leaves_room(later, speed, frame + 1, frame)
+  }
+}
+
+// Whether each frame can arrive in time at this rate, both from the start and from a full buffer as
+// any frame before it plays.
+pub spec fn Viewing.keeps_up(self, rate: Int, delay: Int) -> Bool {
+  every frame in @first_frame..@film.frame_count() {
+    1000 * (@film.end_of(frame) - @have) <= rate * (@time_of(frame) + delay)
+      and every full in @first_frame..frame + 1 { @keeps_up_between(rate, full, frame) }
+  }
+}
+
+pub spec fn Viewing.keeps_up_between(self, rate: Int, full: Int, frame: Int) -> Bool {
+  1000 * (@film.end_of(frame) - @film.start_of(full) - @buffer)
+    <= rate * (@time_of(frame) - @time_of(full))
+}
+
 pub fn Viewing.is_too_slow(self, rate: Rate, delay: Delay) -> Bool {
   claim if result {
     every schedule: List<Int> { not @plays(schedule, rate, delay, @film.frame_count()) }

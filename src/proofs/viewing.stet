@@ -126,3 +126,55 @@ proof fn head_start_is_needed(viewing: Viewing, rate: Int, end: Int) {
     shortfall_is_covered(viewing, rate, viewing.film.frame_count(), end - 1)
   }
 }
+
+proof fn schedule_keeps_up(viewing: Viewing, schedule: [Int], rate: Int, delay: Int) {
+  spec count = viewing.film.frame_count()
+
+  require viewing.plays(schedule, rate, delay, count)
+
+  claim viewing.keeps_up(rate, delay)
+
+  prove every frame in viewing.first_frame..count {
+    every full in viewing.first_frame..frame + 1 { viewing.keeps_up_between(rate, full, frame) }
+  } by {
+    schedule_keeps_to_rate(viewing, schedule, rate, delay, full, frame)
+  }
+
+  prove every frame in viewing.first_frame..count {
+    1000 * (viewing.film.end_of(frame) - viewing.have) <= rate * (viewing.time_of(frame) + delay)
+  } by {
+    schedule_keeps_to_rate(viewing, schedule, rate, delay, viewing.first_frame, frame)
+  }
+}
+
+proof fn schedule_keeps_to_rate(
+  viewing: Viewing,
+  schedule: [Int],
+  rate: Int,
+  delay: Int,
+  from: Int,
+  to: Int,
+) {
+  require viewing.plays(schedule, rate, delay, viewing.film.frame_count())
+  require viewing.first_frame <= from <= to < viewing.film.frame_count()
+  decreases to
+  claim schedule[to] - schedule[from] <= rate * (viewing.time_of(to) - viewing.time_of(from))
+
+  if from < to {
+    schedule_keeps_to_rate(viewing, schedule, rate, delay, from, to - 1)
+  }
+}
+
+proof fn keeping_up_leaves_room(viewing: Viewing, rate: Int, end: Int, frame: Int) {
+  require viewing.first_frame <= frame < viewing.film.frame_count(), end <= frame + 1
+  require every full in viewing.first_frame..frame + 1 {
+    viewing.keeps_up_between(rate, full, frame)
+  }
+
+  decreases end
+  claim shortfall(viewing, rate, frame) <= room_before(viewing, rate, end)
+
+  prove viewing.keeps_up_between(rate, viewing.first_frame, frame)
+
+  if end > viewing.first_frame { keeping_up_leaves_room(viewing, rate, end - 1, frame) }
+}
