@@ -17,6 +17,12 @@ fn goes_forward(from: Point, to: Point) -> Bool { from.time < to.time and from.o
 
 // Returns none unless the corners start at time 0, and go forward in time and through the film.
 pub fn Curve.through(take corners: List<Point>) -> Curve? {
+  claim (result is not none)
+    == ((old corners).size > 0
+      and (old corners)[0].time == 0
+      and every i in 1..(old corners).size { goes_forward((old corners)[i - 1], (old corners)[i]) })
+  claim if result is some(curve) { curve.corners == old corners }
+
   if corners.is_empty() or corners[0].time != 0 { return none }
   for i in 1..corners.size {
     if not goes_forward(corners[i - 1], corners[i]) { return none }

@@ -2,7 +2,9 @@
 //
 // Of all the curves through the gates, the taut one has the lowest peak rate and varies the least
 // (Salehi and others, "Supporting stored video", 1996).
-import ./curve { Point, Time }
+part proofs/funnel
+
+import ./curve { Point, Time, excess }
 import ./film { Offset }
 
 // The string is settled as far as the last of `corners`. From there, `floor` is the taut path to
@@ -11,42 +13,120 @@ pub type Funnel {
   corners: List<Point>,
   floor: Deque<Point> = Deque(),
   ceiling: Deque<Point> = Deque(),
+  pub readonly lows: Bounds = proof_only([]),
+  pub readonly highs: Bounds = proof_only([]),
+}
+  claim is_side(:floor, @lows, @corners, @floor.items(), @ceiling.items())
+  claim is_side(:ceiling, @highs, @corners, @ceiling.items(), @floor.items())
+  claim tip(@corners, @floor.items()).time == tip(@corners, @ceiling.items()).time
+
+// The bottoms of all the gates so far, or their tops.
+pub type Bounds = ProofOnly<List<Point>>
+
+pub table Side | sign: Int {
+  floor        | -1
+  ceiling      | 1
 }
 
-table Side | sign: Int {
-  floor    | -1
-  ceiling  | 1
+// Whether the string never crosses one side's bounds, and only bends around that side at one of
+// them. So a string that's taut on both sides only speeds up at a ceiling, and slows at a floor.
+pub spec fn is_taut(side: Side, bounds: [Point], corners: [Point]) -> Bool {
+  corners.size >= 1 and every i in 1..corners.size {
+    (from, to) = (corners[i - 1], corners[i])
+    from.time < to.time
+      and (i == 1 or bounds.has(from) or is_on(side.other(), corners[i - 2], from, to))
+      and every bound in bounds {
+        if from.time < bound.time <= to.time { is_on(side, from, to, bound) }
+      }
+  }
 }
 
-pub fn Funnel.new(start: Point) -> Funnel { Funnel { corners: [start] } }
+// Whether a point is on this side of the line through `from` and `to`, or on the line itself.
+pub spec fn is_on(side: Side, from: Point, to: Point, point: Point) -> Bool {
+  opaque
 
-// Adds a gate, which has to be later than the start and the other gates.
+  match side {
+    :floor => excess(from, to, point.time, point.offset) <= 0
+    :ceiling => excess(from, to, point.time, point.offset) >= 0
+  }
+}
+
+pub spec fn Side.other(self) -> Side {
+  if self is :floor { :ceiling } else { :floor }
+}
+
+pub spec fn Funnel.start(self) -> Point { @corners[0] }
+
+// The bottom of the latest gate, or the start if there's none.
+pub spec fn Funnel.end(self) -> Point { tip(@corners, @floor.items()) }
+
+pub fn Funnel.new(start: Point) -> Funnel {
+  claim result.start() == start and result.end() == start
+  claim result.lows.is_empty() and result.highs.is_empty()
+
+  Funnel { corners: [start] }
+}
+
 pub fn Funnel.pass_between(edit self, time: Time, low: Offset, high: Offset) {
   require low <= high
+  proved require time > @end().time
+  claim never panics
+  claim terminates
+  claim @start() == old @start() and @end() == Point { time, offset: low }
+  claim @lows == old @lows + [Point { time, offset: low }]
+  claim @highs == old @highs + [Point { time, offset: high }]
 
-  extend(edit @corners, edit @ceiling, edit @floor, :ceiling, Point { time, offset: high })
-  extend(edit @corners, edit @floor, edit @ceiling, :floor, Point { time, offset: low })
+  (bottom, top) = (Point { time, offset: low }, Point { time, offset: high })
+  extend(edit @corners, edit @ceiling, edit @floor, :ceiling, top, @highs, @lows)
+  @highs = proof_only(@highs + [top])
+  extend(edit @corners, edit @floor, edit @ceiling, :floor, bottom, @lows, @highs)
+  @lows = proof_only(@lows + [bottom])
 }
 
-// Returns the string's corners. It ends at the bottom of the last gate.
+// Returns the string's corners.
 pub fn Funnel.finish(take self) -> List<Point> {
+  claim never panics
+  claim is_taut(:floor, old @lows, result) and is_taut(:ceiling, old @highs, result)
+  claim result[0] == old @start() and result[result.size - 1] == old @end()
+
+  proof floor_finishes(@lows, @highs, @corners, @floor.items())
   var corners = take @corners
   for point in @floor { corners.push(point) }
   corners
 }
 
-// Extends one side's path to a point.
+// Extends one side's path to a point. `own` has that side's earlier bounds.
 fn extend(
   edit corners: List<Point>,
   edit path: Deque<Point>,
   edit opposite: Deque<Point>,
   side: Side,
   point: Point,
+  own: Bounds,
+  other: Bounds,
 ) {
+  proved require is_side(side, own, corners, path.items(), opposite.items())
+  proved require is_side(side.other(), other, corners, opposite.items(), path.items())
+  proved require tip(corners, path.items()).time < point.time
+  proved require every bound in other { comes_before(bound, side, point) }
+  claim never panics
+  claim terminates
+  claim is_side(side, own + [point], corners, path.items(), opposite.items())
+  claim is_side(side.other(), other, corners, opposite.items(), path.items())
+  claim corners[0] == (old corners)[0] and tip(corners, path.items()) == point
+  claim tip(corners, opposite.items()) == tip(old corners, (old opposite).items())
+
   // The path lifts off the points that it no longer bends around.
   while path.last() is some(last) {
+    invariant is_lifting(side, own, corners, path.items(), point)
+    invariant path.items().size == 0
+      or (old path).items().size > 0 and path.items()[0] == (old path).items()[0]
+    decreases path.size
+
     previous = if path.size > 1 { path[path.size - 2] } else { corners[corners.size - 1] }
+    proof bend_gives_side(side, previous, last, point)
     if bend(previous, last, point) == side.sign { break }
+    proof lift(side, own, corners, path.items(), point)
     _ = path.pop_back()
   }
 
@@ -54,15 +134,30 @@ fn extend(
   while path.is_empty()
       and opposite.first() is some(first)
       and bend(corners[corners.size - 1], first, point) == -side.sign {
+    invariant is_settling(side, own, other, corners, path.items(), opposite.items(), point)
+    invariant corners[0] == (old corners)[0]
+    invariant tip(corners, opposite.items()) == tip(old corners, (old opposite).items())
+    decreases opposite.size
+
+    proof bend_gives_side(side, apex(corners), first, point)
+    proof settle(side, own, other, corners, opposite.items(), point)
     corners.push(first)
     _ = opposite.pop_front()
   }
 
+  proof if opposite.items().size > 0 {
+    bend_gives_side(side, apex(corners), opposite.items()[0], point)
+  }
+
+  proof join(side, own, other, corners, path.items(), opposite.items(), point)
   path.push_back(point)
 }
 
 // Returns 1 if `to` is above the line through `from` and `via`, -1 if it's below, and otherwise 0.
 fn bend(from: Point, via: Point, to: Point) -> Int {
+  claim never panics
+  claim result == excess(from, via, to.time, to.offset).sign()
+
   actual = i128(to.offset - from.offset) * (via.time - from.time)
   straight = i128(via.offset - from.offset) * (to.time - from.time)
   if actual > straight { 1 } else if actual < straight { -1 } else { 0 }

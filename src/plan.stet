@@ -13,16 +13,20 @@ pub type Plan {
   pub readonly peak_rate: Rate,
 }
   // It starts from what the phone has, never lets it run dry, and never overflows it.
-  claim @curve.offset_at(0) == @viewing.have
-  claim every frame in @viewing.first_frame..@viewing.film.frame_count() {
-    is_safe(@viewing, frame, @curve, @viewing.time_of(frame) + @delay)
-  }
+  claim is_safe_throughout(@viewing, @delay, @curve)
 
   // It keeps within its peak rate, and no schedule with this delay keeps within a lower one.
   claim @curve.is_within_rate(@peak_rate)
   claim @peak_rate == 0 or every schedule: List<Int> {
     not @viewing.plays(schedule, @peak_rate - 1, @delay, @viewing.film.frame_count())
   }
+
+pub spec fn is_safe_throughout(viewing: Viewing, delay: Delay, curve: Curve) -> Bool {
+  curve.offset_at(0) == viewing.have
+    and every frame in viewing.first_frame..viewing.film.frame_count() {
+      is_safe(viewing, frame, curve, viewing.time_of(frame) + delay)
+    }
+}
 
 // Whether the frame can play at this time. A byte takes up room as soon as it begins to arrive.
 pub spec fn is_safe(viewing: Viewing, frame: Int, curve: Curve, time: Time) -> Bool {
@@ -63,6 +67,9 @@ fn taut_corners(viewing: Viewing, delay: Delay) -> List<Point> {
   Viewing { film, buffer, first_frame, have } = viewing
   var funnel = Funnel(Point { time: 0, offset: have })
   for frame in first_frame..film.frame_count() {
+    invariant funnel.end().time
+      == if frame == first_frame { 0 } else { viewing.time_of(frame - 1) + delay }
+
     time = viewing.time_of(frame) + delay
     if time == 0 { continue }  // There's only no delay if the phone has this frame already.
     funnel.pass_between(time, film.end_of(frame), min(film.start_of(frame) + buffer, film.size()))
@@ -72,6 +79,8 @@ fn taut_corners(viewing: Viewing, delay: Delay) -> List<Point> {
 }
 
 fn is_safe_curve(viewing: Viewing, delay: Delay, curve: Curve) -> Bool {
+  claim result == is_safe_throughout(viewing, delay, curve)
+
   Viewing { film, buffer, first_frame, have } = viewing
   for frame in first_frame..film.frame_count() {
     time = viewing.time_of(frame) + delay
