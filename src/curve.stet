@@ -89,6 +89,9 @@ pub spec fn excess(from: Point, to: Point, time: Int, offset: Int) -> Int {
 // The rate of the steepest stretch, rounded up to whole bytes a second.
 pub fn Curve.peak_rate(self) -> Int {
   claim result >= 0 and @is_within_rate(result)
+  claim every rate: Int {
+    if rate >= 0 and @is_within_rate(rate) { result <= rate }
+  }
 
   var peak = 0
   for i in 1..@corners.size { peak = max(peak, rate_between(@corners[i - 1], @corners[i])) }
@@ -99,7 +102,7 @@ pub spec fn Curve.is_within_rate(self, rate: Int) -> Bool {
   every i in 1..@corners.size { is_reachable(@corners[i - 1], @corners[i], rate) }
 }
 
-spec fn is_reachable(from: Point, to: Point, rate: Int) -> Bool {
+pub spec fn is_reachable(from: Point, to: Point, rate: Int) -> Bool {
   1000 * (to.offset - from.offset) <= rate * (to.time - from.time)
 }
 

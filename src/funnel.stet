@@ -2,7 +2,7 @@
 //
 // Of all the curves through the gates, the taut one has the lowest peak rate and varies the least
 // (Salehi and others, "Supporting stored video", 1996).
-part proofs/funnel
+part proofs/funnel, proofs/taut
 
 import ./curve { Point, Time, excess }
 import ./film { Offset }

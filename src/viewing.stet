@@ -74,6 +74,8 @@ pub fn Viewing.shortest_delay(self, speed: Speed) -> Delay fails Refusal {
     }
   }
 
+  claim if succeeds { @keeps_up(speed, result) }
+
   // The frames before a refused one can be played, and no schedule or delay plays that one too.
   claim if fails Refusal { frame } {
     @first_frame <= frame < @film.frame_count()
@@ -88,6 +90,7 @@ pub fn Viewing.shortest_delay(self, speed: Speed) -> Delay fails Refusal {
       delay = millibytes.ceil_div(speed)
       proof eager_plays(self, speed, delay, @film.frame_count())
       proof head_start_is_needed(self, speed, @film.frame_count())
+      proof schedule_keeps_up(self, @eager_schedule(speed, delay), speed, delay)
       delay
     }
     :fails_at(frame) => {
@@ -129,9 +132,16 @@ pub fn Viewing.is_too_slow(self, rate: Rate, delay: Delay) -> Bool {
     every schedule: List<Int> { not @plays(schedule, rate, delay, @film.frame_count()) }
   }
 
+  claim result or @keeps_up(rate, delay)
+
   proof head_start_is_needed(self, rate, @film.frame_count())
   match @need_at(rate) {
-    :head_start(millibytes) => i128(rate) * delay < millibytes
+    :head_start(millibytes) => {
+      if i128(rate) * delay < millibytes { return true }
+      proof eager_plays(self, rate, delay, @film.frame_count())
+      proof schedule_keeps_up(self, @eager_schedule(rate, delay), rate, delay)
+      false
+    }
     :fails_at(frame) => {
       proof shortfall_is_covered(self, rate, @film.frame_count(), frame)
       true

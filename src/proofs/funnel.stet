@@ -212,7 +212,7 @@ proof fn is_outside_path(
   }
 }
 
-proof fn is_in_order(side: Side, bounds: [Point], corners: [Point], i: Int, j: Int) {
+pub proof fn is_in_order(side: Side, bounds: [Point], corners: [Point], i: Int, j: Int) {
   require is_taut(side, bounds, corners), 0 <= i <= j < corners.size
   decreases j
   claim corners[i].time <= corners[j].time
