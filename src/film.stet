@@ -31,9 +31,20 @@ pub fn Film.frame_count(self) -> Int { @starts.size - 1 }
 
 pub fn Film.size(self) -> Offset { @starts[@frame_count()] }
 
-pub fn Film.start_of(self, frame: Int) -> Offset { @starts[frame] }
+pub fn Film.start_of(self, frame: Int) -> Offset {
+  require 0 <= frame <= @frame_count()
+  claim never panics
 
-pub fn Film.end_of(self, frame: Int) -> Offset { @starts[frame + 1] }
+  @starts[frame]
+}
+
+pub fn Film.end_of(self, frame: Int) -> Offset {
+  require 0 <= frame < @frame_count()
+  claim never panics
+  claim result == @start_of(frame + 1)
+
+  @starts[frame + 1]
+}
 
 pub fn Film.size_of(self, frame: Int) -> Int { @end_of(frame) - @start_of(frame) }
 

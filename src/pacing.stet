@@ -130,4 +130,9 @@ fn first_frame_past(plan: Plan, offset: Offset) -> Int {
   low
 }
 
-fn planned_by(plan: Plan, frame: Int) -> Offset { plan.curve.begun_at(plan.play_time(frame)) }
+fn planned_by(plan: Plan, frame: Int) -> Offset {
+  require plan.viewing.first_frame <= frame < plan.viewing.film.frame_count()
+  claim never panics
+
+  plan.curve.begun_at(plan.play_time(frame))
+}

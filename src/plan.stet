@@ -100,7 +100,13 @@ pub fn Plan.new(viewing: Viewing, speed: Speed, wanted_delay: Delay) -> Plan fai
   Plan { viewing, shortest_delay, delay, curve, peak_rate }
 }
 
-pub fn Plan.play_time(self, frame: Int) -> Time { @viewing.time_of(frame) + @delay }
+pub fn Plan.play_time(self, frame: Int) -> Time {
+  require @viewing.first_frame <= frame < @viewing.film.frame_count()
+  claim never panics
+  claim result - @delay == @viewing.time_of(frame)
+
+  @viewing.time_of(frame) + @delay
+}
 
 // Each frame is a gate: the curve has to pass above the frame's end, and below a full buffer.
 fn taut_corners(viewing: Viewing, delay: Delay) -> List<Point> {

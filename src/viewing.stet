@@ -26,6 +26,10 @@ pub data Refusal { frame: Int }
 
 // When a frame plays, counted from the first one.
 pub fn Viewing.time_of(self, frame: Int) -> Int {
+  require 0 <= frame <= @film.frame_count()
+  claim never panics
+  claim result == frame * 1000 / @film.fps - @first_frame * 1000 / @film.fps
+
   @film.time_of(frame) - @film.time_of(@first_frame)
 }
 
@@ -109,6 +113,14 @@ pub proof fn can_always_carry_on(viewing: Viewing, later: Viewing, speed: Speed)
 
   if viewing.shortest_delay(speed) returns delay and later.need_at(speed) is :fails_at(frame) {
     schedule_keeps_up(viewing, viewing.eager_schedule(speed, delay), speed, delay)
+    prove every full in later.first_frame..frame + 1 {
+      later.keeps_up_between(speed, full, frame)
+    } by {
+      prove viewing.keeps_up_between(speed, full, frame)
+      prove later.time_of(frame) - later.time_of(full)
+        == viewing.time_of(frame) - viewing.time_of(full)
+    }
+
     keeping_up_leaves_room(later, speed, frame + 1, frame)
   }
 }
