@@ -20,5 +20,5 @@ test "a bad file is refused with the reason" {
   expect parse("fps 25\n" + "1 ".repeat(max_frames + 1)) fails :too_many_frames
 }
 
-expect is_name("Lagos_chase-2")
+expect is_name("Lagos_chase-2") and is_name("a".repeat(64))
 expect not is_name("") and not is_name("two words") and not is_name("a".repeat(65))

@@ -256,12 +256,14 @@ test "a viewer can skip to a frame" {
   })
 }
 
-test "a replan that's refused still stops the old plan" {
+test "a replan that's refused or in error still stops the old plan" {
+  (have, reply) =
+    each((6000, "refused frame=5 reason=too-slow"), (999, "error bad-have min=1000 max=9000"))
   with_server(() => {
     var phone = Phone("phone")
     phone.send("play chase speed=2000 buffer=8000\n", listen_for: 2500ms)
-    phone.send("play chase speed=500 buffer=8000 frame=1 have=6000\n", listen_for: 10s)
-    expect phone.lines[1..] == ["refused frame=5 reason=too-slow"] and phone.film.size == 6000
+    phone.send("play chase speed=500 buffer=8000 frame=1 have={have}\n", listen_for: 10s)
+    expect phone.lines[1..] == [reply] and phone.film.size == 6000
   })
 }
 
@@ -309,10 +311,19 @@ test "a line that isn't a command closes the connection" {
   })
 }
 
-test "a silent viewer is disconnected after a minute" {
+test "a line may have 256 bytes, and no more" {
+  (size, reply) = each((256, "paused\n"), (257, "bye bad-command\n"))
+  line = "pause".pad_end(size) + each("\n", "\r\n")
+  with_server(() => { expect send("phone", line) == reply })
+}
+
+test "a silent viewer is disconnected after a minute, even in a pause" {
+  commands = each("films\n", "play chase speed=2000 buffer=8000\npause\n")
   with_server(() => {
-    _ = send("phone", "films\n")
-    wait(61s)
+    _ = send("phone", commands)
+    wait(58s)
+    expect send("phone", "") == ""
+    wait(2s)
     expect send("phone", "") == "bye idle\n"
   })
 }

@@ -4,14 +4,21 @@ import ./wire { Wire, with_film }
 
 with fake_net
 
-// A piece of 1,000 bytes is due every 100 ms, and the network has room for just one. So while the
-// phone isn't reading, the send at 200 ms waits, and holds up the piece that's due at 300 ms.
-fn with_late_piece(lateness: Duration, scenario: fn(edit Wire)) {
+// A piece of 1,000 bytes is due every 100 ms, and the network has room for just one. The scenario
+// starts once the first has come.
+fn with_steady_film(scenario: fn(edit Wire)) {
   with_film(Frozen.of(Film(10, List.filled(50, 1000))), 1100, () => {
     var wire = Wire()
     wire.send("play film speed=10000 buffer=20000")
     expect wire.next(1s) == :line("playing shortest=100 delay=100 peak=10000 from=0")
     expect wire.next(1s) == :piece(0, 1000)
+    scenario(edit wire)
+  })
+}
+
+// While the phone isn't reading, the send at 200 ms waits, and holds up the piece due at 300 ms.
+fn with_late_piece(lateness: Duration, scenario: fn(edit Wire)) {
+  with_steady_film(wire => {
     _ = tasks.sleep(300ms + lateness)
     expect wire.next(1s) == :piece(1000, 1000) and wire.next(1s) == :piece(2000, 1000)
     scenario(edit wire)
@@ -34,5 +41,41 @@ test "a server that's over a second behind says so, and sends no more" {
   with_late_piece(each(1001ms, 15s, 59s), wire => {
     expect wire.next(1s) == :line("stalled sent=3000")
     expect wire.next(30s) is none
+  })
+}
+
+test "a send that can't go out for a minute closes the connection" {
+  with_steady_film(wire => {
+    _ = tasks.sleep(61s)
+    expect wire.next(1s) fails :aborted
+  })
+}
+
+test "a viewer who closes their sending side gets no more of the film" {
+  with_steady_film(wire => {
+    wire.close_sending_side()
+    expect wire.next(1s) fails :closed
+  })
+}
+
+test "other commands are answered between pieces, and can't starve the film" {
+  with_steady_film(wire => {
+    // The server is behind when these arrive, so a piece is due before each of them.
+    _ = tasks.sleep(700ms)
+    wire.send("films\nsizes film frame=49\nplan film speed=10000 buffer=1000 frame=49")
+    expect List.filled_by(12, _ => wire.next(1s) else panic("the server went quiet")) == [
+      :piece(1000, 1000),
+      :piece(2000, 1000),
+      :piece(3000, 1000),
+      :line("films 1"),
+      :line("film film fps=10 frames=50 bytes=50000"),
+      :piece(4000, 1000),
+      :line("sizes 1000"),
+      :piece(5000, 1000),
+      :line("plan shortest=100 delay=100 peak=10000 points=2"),
+      :line("point 0 49000"),
+      :line("point 100 50000"),
+      :piece(6000, 1000),
+    ]
   })
 }

@@ -1,6 +1,6 @@
-// Rule 7: whenever a film is interrupted, it carries on, and all the rules still hold.
 import fake_net
 import random
+import ./film { Film }
 import ./model { Case, Model }
 import ./player { Player, least }
 import ./viewing { max_delay }
@@ -82,4 +82,11 @@ test "a film with action scenes carries on after each kind of interruption" {
 
   model = Model { fps: each(24, 240), sizes, buffer: 7000, frame: 0, have: 0 }
   expect watch(model, stints) == 12
+}
+
+test "each viewer is allowed 16 bytes for each frame of the longest film" {
+  (short, long) = (Frozen.of(Film(25, [1])), Frozen.of(Film(25, List.filled(1001, 1))))
+  few: Catalog = Map.of_pairs([("short", short)])
+  more: Catalog = Map.of_pairs([("short", short), ("long", long), ("other", short)])
+  expect options(more).memory_per_connection - options(few).memory_per_connection == 16_000
 }

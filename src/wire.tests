@@ -55,6 +55,8 @@ pub fn Wire.send(edit self, line: Str) {
   @connection.flush()
 }
 
+pub fn Wire.close_sending_side(self) { net.Net.shutdown(@socket) }
+
 // Returns none if nothing comes in time. A piece's bytes and checksum are checked here.
 pub fn Wire.next(edit self, timeout: Duration) -> Message? {
   if @connection.wait_for_input_or(never_woken, timeout, () => false) is not :input { return none }
