@@ -119,12 +119,9 @@ fn extend(
   // The path lifts off the points that it no longer bends around.
   while path.last() is some(last) {
     invariant is_lifting(side, own, corners, path.items(), point)
-    invariant path.items().size == 0
-      or (old path).items().size > 0 and path.items()[0] == (old path).items()[0]
     decreases path.size
 
     previous = if path.size > 1 { path[path.size - 2] } else { corners[corners.size - 1] }
-    proof bend_gives_side(side, previous, last, point)
     if bend(previous, last, point) == side.sign { break }
     proof lift(side, own, corners, path.items(), point)
     _ = path.pop_back()
@@ -135,7 +132,6 @@ fn extend(
       and opposite.first() is some(first)
       and bend(corners[corners.size - 1], first, point) == -side.sign {
     invariant is_settling(side, own, other, corners, path.items(), opposite.items(), point)
-    invariant corners[0] == (old corners)[0]
     invariant tip(corners, opposite.items()) == tip(old corners, (old opposite).items())
     decreases opposite.size
 
@@ -143,10 +139,6 @@ fn extend(
     proof settle(side, own, other, corners, opposite.items(), point)
     corners.push(first)
     _ = opposite.pop_front()
-  }
-
-  proof if opposite.items().size > 0 {
-    bend_gives_side(side, apex(corners), opposite.items()[0], point)
   }
 
   proof join(side, own, other, corners, path.items(), opposite.items(), point)

@@ -104,7 +104,6 @@ pub proof fn frames_arrive_in_time(plan: Plan, pieces: [Piece], rate: Int, i: In
     <= rate * plan.play_time(frame)
 
   if i > 0 { frames_arrive_in_time(plan, pieces, rate, i - 1, frame) }
-  prove pieces[i].send_at < plan.play_time(frame)
   curve.keeps_to_rate(plan.curve, plan.peak_rate, pieces[i].send_at, plan.play_time(frame))
   mul_monotonic(plan.peak_rate, rate, plan.play_time(frame) - pieces[i].send_at)
 }
@@ -119,8 +118,10 @@ fn first_frame_past(plan: Plan, offset: Offset) -> Int {
   var low = plan.viewing.first_frame, high = plan.viewing.film.frame_count() - 1
   proof curve.never_goes_back(plan.curve, 0, plan.play_time(high))
   while low < high {
-    // The curve passes the offset after the frame before `low` plays, and by the time `high` does.
+    // The curve passes the offset by the time that `high` plays,
     invariant planned_by(plan, high) > offset
+
+    // but after the frame before `low` does.
     invariant low == plan.viewing.first_frame or planned_by(plan, low - 1) <= offset
 
     middle = (low + high) / 2

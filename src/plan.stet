@@ -82,7 +82,6 @@ pub fn Plan.new(viewing: Viewing, speed: Speed, wanted_delay: Delay) -> Plan fai
 
   shortest_delay = viewing.shortest_delay(speed)
   delay = max(shortest_delay, wanted_delay)
-  proof longer_delay_keeps_up(viewing, speed, shortest_delay, delay)
   corners = taut_corners(viewing, delay)
   proof taut_string_goes_forward(viewing, delay, corners, speed)
   curve = Curve.through(corners) else panic("the curve goes backward")

@@ -3,7 +3,7 @@ import tasks
 import server/listener
 import ./film { Offset }
 import ./footage { Footage }
-import ./pacing
+import ./pacing { Piece }
 import ./plan { Plan }
 import ./protocol { max_line_size }
 
@@ -32,7 +32,8 @@ pub fn Stream.send_until_command(edit self, edit connection: listener.Connection
   }
 
   // No byte is skipped or repeated, and `done` means that they've all been sent.
-  claim before protocol.piece_message(offset, _) { is_sent_up_to(offset, old @sent) }
+  claim never uses protocol.piece_message except [send_piece]
+  claim before send_piece(_, _, piece) { is_sent_up_to(piece.offset, old @sent) }
   claim if succeeds { is_sent_up_to(@sent, old @sent) }
   claim before protocol.done_line(sent) {
     is_sent_up_to(sent, old @sent) and sent == (old @plan).viewing.film.size()
@@ -59,10 +60,7 @@ pub fn Stream.send_until_command(edit self, edit connection: listener.Connection
     }
 
     // This comes before the command, so that a stream of commands can't starve the film.
-    if lateness >= 0s {
-      connection.send(protocol.piece_message(piece.offset, @footage.read(piece.offset, piece.size)))
-      @sent = piece.end()
-    }
+    if lateness >= 0s { @sent = send_piece(edit connection, @footage, piece) }
 
     if has_command(connection) { return :has_command }
   }
@@ -73,8 +71,21 @@ pub fn Stream.send_until_command(edit self, edit connection: listener.Connection
 
 // Whether this is where the latest piece ended, or else where the sending was to start.
 spec fn is_sent_up_to(end: Int, start: Int) -> Bool {
-  (protocol.piece_message never called and end == start)
-    or (last protocol.piece_message(offset, bytes) returned _ and end == offset + bytes.size)
+  (send_piece never called and end == start) or (last send_piece returned sent and end == sent)
+}
+
+// Returns where the piece ends.
+fn send_piece(edit connection: listener.Connection, footage: Footage, piece: Piece) -> Int {
+  claim before protocol.piece_message(offset, bytes) {
+    offset == piece.offset and bytes.size == piece.size
+  }
+
+  claim if succeeds {
+    protocol.piece_message.calls.size == 1 and result == piece.end()
+  }
+
+  connection.send(protocol.piece_message(piece.offset, footage.read(piece.offset, piece.size)))
+  piece.end()
 }
 
 // Whether reading a line would end without waiting, because it's all here or is already too long.

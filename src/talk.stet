@@ -95,6 +95,10 @@ fn plan_or_refuse(edit connection: listener.Connection, films: Catalog, request:
     return none
   }
 
+  prove if planned is some(plan) {
+    identical(plan.viewing, order.viewing) and request.names(films, plan.viewing)
+  }
+
   planned else fail if tasks.is_canceled() { listener.EndReason.aborted } else { :full }
 }
 

@@ -98,6 +98,7 @@ pub fn Viewing.shortest_delay(self, speed: Speed) -> Delay fails Refusal {
       delay
     }
     :fails_at(frame) => {
+      // The frames before it can be played, and it can't.
       proof eager_plays(self, speed, max_delay, frame)
       proof shortfall_is_covered(self, speed, frame + 1, frame)
       fail Refusal { frame }
@@ -116,7 +117,6 @@ pub proof fn can_always_carry_on(viewing: Viewing, later: Viewing, speed: Speed)
     prove every full in later.first_frame..frame + 1 {
       later.keeps_up_between(speed, full, frame)
     } by {
-      prove viewing.keeps_up_between(speed, full, frame)
       prove later.time_of(frame) - later.time_of(full)
         == viewing.time_of(frame) - viewing.time_of(full)
     }
@@ -174,9 +174,10 @@ fn Viewing.need_at(self, rate: Rate) -> Need {
   var head_start = 0, least_room = 1000 * @buffer
   for frame in @first_frame..@film.frame_count() {
     invariant least_room == room_before(self, rate, frame)
+
+    // No frame so far has failed.
     invariant has_room_before(self, rate, frame)
     invariant head_start == largest_shortfall(self, rate, frame)
-    invariant 0 <= head_start <= 1000 * @buffer and least_room <= 1000 * @buffer
 
     sent = 1000 * @have + rate * @time_of(frame)
     least_room = min(least_room, 1000 * (@film.start_of(frame) + @buffer) - sent)

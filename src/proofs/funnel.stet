@@ -117,9 +117,7 @@ proof fn settle(
   require not is_on(side, apex(corners), opposite[0], point), comes_before(opposite[0], side, point)
   claim is_settling(side, own, other, corners + [opposite[0]], [], opposite[1..], point)
 
-  prove opposite[0].time < point.time
-  prove is_on(side.other(), apex(corners), opposite[0], point)
-
+  // The new corner keeps the string taut, and the line on from it to the point clears this side.
   advance(side, own, other, corners, opposite)
   turn_away(side, own, apex(corners), opposite[0], point)
 }
@@ -135,16 +133,9 @@ proof fn advance(side: Side, own: [Point], other: [Point], corners: [Point], opp
   claim is_path(side.other(), other, longer, opposite[1..])
   claim opposite.size == 1 or may_head_for(side, own, longer, opposite[1])
 
-  stays_taut(side, own, corners, opposite[0])
-  stays_taut(side.other(), other, corners, opposite[0])
   if opposite.size > 1 {
     turn_away(side, own, apex(corners), opposite[0], opposite[1])
   }
-}
-
-proof fn stays_taut(side: Side, bounds: [Point], corners: [Point], point: Point) {
-  require is_taut(side, bounds, corners), may_head_for(side, bounds, corners, point)
-  claim is_taut(side, bounds, corners + [point])
 }
 
 // Once neither loop has more to do, the point can join the path.
@@ -167,27 +158,17 @@ proof fn join(
     is_outside_path(side, own, corners, path, point, i)
   }
 
-  prove apex(corners).time < point.time by {
-    if path.size > 0 { is_outside_path(side, own, corners, path, point, 0) }
-  }
+  prove apex(corners).time < point.time
 
-  prove every i in 0..corners.size { corners[i].time < point.time } by {
-    is_in_order(side, own, corners, i, corners.size - 1)
-  }
-
-  prove is_on(side, tip(corners, path), point, point)
-
+  // The point doesn't block the other path's first stretch, and if it starts this path, the line to
+  // it clears the other side.
   if opposite.size > 0 {
     if path.size > 0 {
-      flip(side, apex(corners), opposite[0], path[0])
       swing(side, apex(corners), path[0], opposite[0], point)
     } else {
       head_away(side.other(), other, corners, opposite[0], point)
     }
   }
-
-  prove is_taut(side, own + [point], corners)
-  prove is_path(side, own + [point], corners, path + [point])
 }
 
 // A point that's outside a path's last stretch is outside the earlier ones too.
@@ -230,7 +211,6 @@ proof fn floor_finishes(lows: [Point], highs: [Point], corners: [Point], floor: 
   if floor.size > 0 {
     advance(:ceiling, highs, lows, corners, floor)
     floor_finishes(lows, highs, corners + [floor[0]], floor[1..])
-    prove corners + [floor[0]] + floor[1..] == corners + floor
   }
 }
 
@@ -271,11 +251,7 @@ proof fn head_away(side: Side, bounds: [Point], corners: [Point], to: Point, poi
   }
 }
 
-// The rest is about three or four points, and comes down to the order of slopes.
-proof fn flip(side: Side, a: Point, b: Point, c: Point) {
-  claim is_on(side, a, b, c) == is_on(side.other(), a, c, b)
-}
-
+// The rest is about four points, and comes down to the order of slopes.
 proof fn swing(side: Side, a: Point, b: Point, c: Point, d: Point) {
   require a.time < b.time, a.time < c.time, a.time < d.time
   require is_on(side, a, b, d), is_on(side.other(), a, b, c)

@@ -13,12 +13,10 @@ proof fn plays_after(plan: Plan, frame: Int, next_frame: Int, offset: Int, send_
   claim frame >= next_frame or plan.viewing.film.end_of(frame) <= offset
 
   if frame >= next_frame {
-    prove plan.play_time(next_frame) <= plan.play_time(frame)
     if plan.play_time(next_frame) <= send_at {
       curve.never_goes_back(plan.curve, plan.play_time(next_frame), send_at)
     }
   } else {
-    prove plan.play_time(frame) <= plan.play_time(next_frame - 1)
     curve.never_goes_back(plan.curve, 0, plan.play_time(next_frame - 1))
     if plan.play_time(next_frame - 1) > send_at {
       curve.never_goes_back(plan.curve, send_at + 1, plan.play_time(next_frame - 1))

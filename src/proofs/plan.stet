@@ -30,14 +30,6 @@ proof fn longer_delay_keeps_up(viewing: Viewing, rate: Rate, shortest: Delay, de
   require viewing.keeps_up(rate, shortest), shortest <= delay
   claim viewing.keeps_up(rate, delay)
   claim has_open_gates(viewing, delay)
-
-  prove every frame in viewing.first_frame..viewing.film.frame_count() {
-    viewing.film.size_of(frame) <= viewing.buffer
-  } by {
-    prove viewing.keeps_up_between(rate, frame, frame)
-  }
-
-  mul_monotonic(shortest, delay, rate)
 }
 
 // The rate from any earlier ceiling to a floor is the most that a taut string ever needs. In the
@@ -98,9 +90,6 @@ proof fn gate_is_reachable(viewing: Viewing, delay: Delay, rate: Int, full: Int,
   spec high = bound(viewing, delay, :ceiling, full)
   spec low = bound(viewing, delay, :floor, frame)
   claim if high.time < low.time { is_reachable(high, low, rate) }
-
-  frames_are_in_order(viewing, full, frame)
-  if full < frame { prove viewing.keeps_up_between(rate, full, frame) }
 }
 
 proof fn frames_are_in_order(viewing: Viewing, first: Int, second: Int) {

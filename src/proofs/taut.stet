@@ -77,9 +77,7 @@ proof fn bend_keeps_rate(side: Side, rate: Int, a: Point, b: Point, c: Point) {
 
   (rise, run) = (b.offset - a.offset, b.time - a.time)
   (next_rise, next_run) = (c.offset - b.offset, c.time - b.time)
-  prove excess(a, b, c.time, c.offset) == next_rise * run - rise * next_run
   fractions_are_ordered(rise, run, next_rise, next_run, rate, 1000)
-  fractions_are_ordered(next_rise, next_run, rise, run, rate, 1000)
 }
 
 // If a / b <= c / d <= e / f, then a / b <= e / f, and the same with >=.
@@ -87,6 +85,4 @@ proof fn fractions_are_ordered(a: Int, b: Int, c: Int, d: Int, e: Int, f: Int) {
   require b > 0, d > 0, f > 0
   claim if a * d <= c * b and c * f <= e * d { a * f <= e * b }
   claim if a * d >= c * b and c * f >= e * d { a * f >= e * b }
-
-  prove (e * b - a * f) * d == (c * b - a * d) * f + (e * d - c * f) * b
 }

@@ -106,10 +106,6 @@ proof fn eager_plays(viewing: Viewing, rate: Int, delay: Int, end: Int) {
   } by {
     eager_is_steady_plus_head_start(viewing, rate, delay, frame)
   }
-
-  prove every frame in viewing.first_frame + 1..end {
-    viewing.eagerly_sent(rate, delay, frame) >= viewing.eagerly_sent(rate, delay, frame - 1)
-  }
 }
 
 proof fn head_start_is_needed(viewing: Viewing, rate: Int, end: Int) {
@@ -173,8 +169,6 @@ proof fn keeping_up_leaves_room(viewing: Viewing, rate: Int, end: Int, frame: In
 
   decreases end
   claim shortfall(viewing, rate, frame) <= room_before(viewing, rate, end)
-
-  prove viewing.keeps_up_between(rate, viewing.first_frame, frame)
 
   if end > viewing.first_frame { keeping_up_leaves_room(viewing, rate, end - 1, frame) }
 }
