@@ -67,6 +67,19 @@ pub fn Curve.begun_at(self, time: Time) -> Offset {
   to.offset - left
 }
 
+// This does the work of both `offset_at` and `begun_at` with one search, and no division.
+pub fn Curve.is_between(self, time: Time, low: Offset, high: Offset) -> Bool {
+  claim never panics
+  claim result == (@offset_at(time) >= low and @begun_at(time) <= high)
+
+  next = @corners.partition_point(corner => corner.time <= time)
+  from = @corners[next - 1]
+  to = @corners.get(next) else return low <= from.offset <= high
+  run = i128(to.time - from.time)
+  height = from.offset * run + i128(to.offset - from.offset) * (time - from.time)
+  low * run <= height <= high * run
+}
+
 // The millisecond in which the curve begins the byte at this offset.
 pub fn Curve.time_of(self, offset: Offset) -> Time {
   require @corners[0].offset <= offset < @end().offset

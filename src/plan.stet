@@ -133,8 +133,8 @@ fn is_safe_curve(viewing: Viewing, delay: Delay, curve: Curve) -> Bool {
   Viewing { film, buffer, first_frame, have } = viewing
   for frame in first_frame..film.frame_count() {
     time = viewing.time_of(frame) + delay
-    if curve.offset_at(time) < film.end_of(frame) { return false }
-    if curve.begun_at(time) > min(film.start_of(frame) + buffer, film.size()) { return false }
+    full = min(film.start_of(frame) + buffer, film.size())
+    if not curve.is_between(time, film.end_of(frame), full) { return false }
   }
 
   curve.offset_at(0) == have
