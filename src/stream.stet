@@ -23,6 +23,8 @@ pub fn Stream.new(take plan: Plan, footage: Footage) -> Stream {
 }
 
 pub fn Stream.send_until_command(edit self, edit connection: listener.Connection) -> Progress {
+  claim identical(@plan, old @plan) and @started == old @started
+
   // Each piece is the plan's, and the clock has just shown that it's due and at most a second late.
   claim before protocol.piece_message(offset, bytes) {
     pacing.piece_at(old @plan, offset) is some(piece)
