@@ -7,7 +7,8 @@
   the connection's full speed. A viewer is always told the shortest delay, and gets it unless they
   ask for a longer one. The peak is the lowest there is for the delay that they get.
 - **Does a viewer's speed include overhead?** It's taken to count the film's bytes alone, so a phone
-  has to leave room for each piece's header, for TCP and for jitter.
+  has to leave room for each piece's header, for TCP and for jitter. A frame is in time once its
+  own bytes have come, though the piece that it ends in may need up to one byte's time more.
 
 ## Rules that must always hold
 1. My film never runs dry: the plan has all of each frame on my phone by the time that it plays.
@@ -25,6 +26,7 @@
 - A byte of made-up film depends only on the film's name and its offset.
 - The server remembers nothing between plans, and takes the phone's word for what it has.
 - Any `play` stops the one before it on that connection, even if it's refused or gets an error.
+- A server that's up to a second behind sends the late pieces at once, so it briefly exceeds the peak.
 - Other commands are answered between pieces. The plan leaves no room for their replies.
 - An unknown, repeated or missing field is a bad command, as is a value that isn't a 64-bit number.
 - A viewer may be silent while a film is being sent. Otherwise, even in a pause, a minute's silence

@@ -67,27 +67,47 @@ that frame alone is larger than the buffer.
 
 ## How sure it is
 
-Proved, for every film, speed, buffer and position:
-- The film can be played after the shortest delay, and no schedule can play it after a shorter one.
-- If a film is refused, no schedule or delay could play it up to and including the frame that's
-  named, and one could play all the frames before that.
-- Each piece of a plan is timed to leave before any frame that needs it plays, and fits in the
-  buffer even if it arrives at once. Pieces run out only at the end of the film.
+**Proved,** for every film, speed, buffer and position:
+- *The delay.* The film can be played after the shortest delay, and no schedule can play it after a
+  shorter one.
+- *Refusals.* If a film is refused, no schedule or delay could play it up to and including the frame
+  that's named, and one could play all the frames before that.
+- *The plan.* A film that isn't refused always gets a plan. Its curve covers every frame by its
+  playing time, and never exceeds the buffer or the speed. No schedule with that delay has a lower
+  peak, in whole bytes a second. It only speeds up where the buffer is full, and only slows down
+  where it runs empty. The curve is still checked on every call, and that check can't fail.
+- *The pieces.* Each is timed for the millisecond in which the curve begins its first byte, and fits
+  in the buffer even if it arrives at once. From any piece up to a later one, they keep to the peak
+  rate, give or take a millisecond. If they leave on time over a link of that rate, each frame's
+  bytes have arrived when it plays. Pieces run out only at the end of the film.
+- *Sending.* No piece is skipped or repeated, and `done` only follows the last. A piece is only sent
+  when the clock has just shown that it's due, and at most a second late.
+- *Requests.* Once a line is parsed, its numbers pass if, and only if, they're in range. `plan` and
+  `play` both use a plan that follows every field.
+- *Carrying on.* A film that was accepted is never refused from a later frame, at the same speed and
+  buffer, however little the phone has. All of the above holds for the new plan too.
 
-Checked on every call, by code that's proved to let no bad plan through: the curve covers every
-frame by its playing time, never exceeds the buffer or the speed, and no schedule with that delay has
-a lower peak, in whole bytes a second. A plan that failed would end that one connection.
+**Where the proofs stop.** They don't cover running out of memory or processor time, or what the
+network does with a piece. They say what may be sent, and not that the server gets round to it.
 
-Only tested: that the planner's curve always passes that check and is the steadiest one, that pieces
-are spread along the curve and really leave on time, the checksums, pausing and stalling, and the
-reading and writing of commands and films' files.
+**Only tested:**
+- That a request is answered, that pieces really leave on time, and that `pause` and a new `play`
+  stop the old plan. A simulated phone with a buffer watches generated films through pauses, outages,
+  lost connections and changes of speed, and must never overflow or run dry.
+- That the server catches up when it's a second behind, and says `stalled` a millisecond later.
+- The reading of commands and films' files, the wording of replies, the made-up bytes and their
+  checksums, that pieces are no smaller than they need be, the time limits and shutting down.
+
+Turning a viewer away with `bye full` is left to the listener library, and isn't tested here.
 
 ## The code
 
 | In src/ | |
 |-|-|
 | `film`, `catalog`, `footage` | Frames, the folder of films, and their made-up bytes |
-| `viewing` | The shortest delay, or the refusal. Its lemmas are in `proofs/` |
+| `viewing` | The shortest delay, or the refusal |
 | `funnel`, `curve`, `plan` | The taut curve, and the check that makes it a plan |
 | `pacing`, `stream` | Cutting a plan into pieces, and sending them on time |
 | `protocol`, `talk`, `main` | The lines, a connection, and the server |
+| `proofs/` | The lemmas behind the claims |
+| `model.tests`, `player.tests`, `wire.tests` | A plain model of a phone, one that plays films, and its network |
