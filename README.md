@@ -80,10 +80,10 @@ that frame alone is larger than the buffer.
   in the buffer even if it arrives at once. From any piece up to a later one, they keep to the peak
   rate, give or take a millisecond. If they leave on time over a link of that rate, each frame's
   bytes have arrived when it plays. Pieces run out only at the end of the film.
-- *Sending.* No piece is skipped or repeated, and `done` only follows the last. A piece is only sent
-  when the clock has just shown that it's due, and at most a second late.
-- *Requests.* Once a line is parsed, its numbers pass if, and only if, they're in range. `plan` and
-  `play` both use a plan that follows every field.
+- *Sending.* No piece of a plan is skipped or repeated, and `done` only follows the last. A piece is
+  only sent when the clock has just shown that it's due, and at most a second late.
+- *Requests.* Once a `plan` or `play` line is parsed, it's only an error if the film is unknown or a
+  number is out of range. Both commands use a plan that follows every field.
 - *Carrying on.* A film that was accepted is never refused from a later frame, at the same speed and
   buffer, however little the phone has. All of the above holds for the new plan too.
 
