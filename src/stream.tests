@@ -1,6 +1,6 @@
 import fake_net
 import ./film { Film }
-import ./wire { Wire, with_film }
+import ./wire { Message, Wire, with_film }
 
 with fake_net
 
@@ -77,5 +77,27 @@ test "other commands are answered between pieces, and can't starve the film" {
       :line("point 100 50000"),
       :piece(6000, 1000),
     ]
+  })
+}
+
+test "a new plan that waits behind an outage's backlog doesn't overflow the phone" {
+  with_film(Frozen.of(Film(10, List.filled(50, 1000))), 100_000, () => {
+    var wire = Wire()
+    playing: Message = :line("playing shortest=100 delay=100 peak=10000 from=0")
+    wire.send("play film speed=10000 buffer=2000")
+    expect wire.next(1s) == playing
+
+    // The old plan's pieces pile up in the outage, and then take a second to cross the link.
+    _ = tasks.sleep(2050ms)
+    wire.send("play film speed=10000 buffer=2000")
+    _ = tasks.sleep(1s)
+    for piece in 0..21 { expect wire.next(1s) == :piece(1000 * piece, 1000) }
+
+    expect wire.next(1s) == playing
+    started = Clock.monotonic()
+    for piece in 0..50 {
+      expect wire.next(1s) == :piece(1000 * piece, 1000)
+      expect Clock.monotonic() - started == 100ms * piece
+    }
   })
 }
