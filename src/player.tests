@@ -23,12 +23,20 @@ pub type Playback {
 
 pub fn Player.new(model: Model) -> Player { Player { wire: Wire(), model } }
 
-// Asks for a plan from where the phone is. Returns none if it's rightly refused.
-pub fn Player.play(edit self, speed: Int, wanted_delay: Int) -> Playback? {
+// Asks for a plan from where the phone is. Returns none if it's rightly refused. Whatever the
+// server has to send ahead of the reply takes `backlog_time` to cross the link.
+pub fn Player.play(
+  edit self,
+  speed: Int,
+  wanted_delay: Int,
+  wants_sizes: Bool = false,
+  backlog_time: Duration = 0s,
+) -> Playback? {
   Model { buffer, frame, have, .. } = copy @model
-  @wire.send(
-    "play film speed={speed} buffer={buffer} delay={wanted_delay} frame={frame} have={have}"
-  )
+  has_backlog = wants_sizes or @wire.is_backed_up()
+  play = "play film speed={speed} buffer={buffer} delay={wanted_delay} frame={frame} have={have}"
+  @wire.send(if wants_sizes { "sizes film frame={frame}\n{play}" } else { play })
+  if has_backlog { _ = tasks.sleep(backlog_time) }
   reply = @skip_to_reply()
   if @model.first_late_frame(speed, max_delay) is some(late) {
     expect reply == "refused frame={late} reason=too-slow"
@@ -49,12 +57,12 @@ pub fn Player.play(edit self, speed: Int, wanted_delay: Int) -> Playback? {
   }
 }
 
-// Drops what's left of the plan before.
+// Drops what's left of the plan before, and any sizes.
 fn Player.skip_to_reply(edit self) -> Text {
   loop {
     message = @wire.next(1ms) else panic("there's no reply")
     :line(line) = message else continue
-    if not line.starts_with("stalled ") and not line.starts_with("done ") { return line }
+    if line.cut(' ').0 is not "stalled" | "done" | "sizes" { return line }
   }
 }
 

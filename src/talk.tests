@@ -13,6 +13,8 @@ type Interruption = pause | change_of_speed | outage | lost_connection
 data Stint {
   speed_percent: Int where 50 <= it <= 400,  // of the least that plays the whole film
   wanted_delay: Int where 0 <= it <= 3000,
+  wants_sizes: Bool,
+  backlog_ms: Int where 0 <= it <= 3000,
   thousandths: Int where 0 <= it <= 999,  // how much of the plan is watched
   interruption: Interruption,
   gap_ms: Int where 0 <= it <= 30_000,
@@ -26,7 +28,8 @@ fn watch(model: Model, stints: [Stint]) -> Int {
     var player = Player(model)
     for stint in stints {
       new_speed = max(speed * stint.speed_percent / 100, 1)
-      var playback = player.play(new_speed, stint.wanted_delay) else {
+      backlog = 1ms * stint.backlog_ms
+      var playback = player.play(new_speed, stint.wanted_delay, stint.wants_sizes, backlog) else {
         expect stint.speed_percent < 100
         continue
       }
@@ -75,6 +78,8 @@ test "a film with action scenes carries on after each kind of interruption" {
   stints = List.filled_by(12, i => Stint {
     speed_percent: rng.between(100, 200),
     wanted_delay: rng.below(2) * rng.below(3000),
+    wants_sizes: i % 3 == 0,
+    backlog_ms: rng.below(3000),
     thousandths: rng.between(50, 250),
     interruption: Interruption.all[i % 4],
     gap_ms: if i < 8 { rng.below(100) } else { rng.between(1000, 3000) },

@@ -12,6 +12,7 @@ import ./footage { Footage }
 import ./talk
 
 const port = 9000
+const max_reply_size = 10_000
 const never_woken = tasks.Notify.new()
 
 // The film is called `film`. The server's sends wait once `in_transit` bytes are unread.
@@ -57,10 +58,13 @@ pub fn Wire.send(edit self, line: Str) {
 
 pub fn Wire.close_sending_side(self) { net.Net.shutdown(@socket) }
 
+// Whether the server has sent something that hasn't reached the phone yet.
+pub fn Wire.is_backed_up(self) -> Bool { not net.read_would_block(@socket) }
+
 // Returns none if nothing comes in time. A piece's bytes and checksum are checked here.
 pub fn Wire.next(edit self, timeout: Duration) -> Message? {
   if @connection.wait_for_input_or(never_woken, timeout, () => false) is not :input { return none }
-  line = @connection.read_line(256).utf8_lossy()
+  line = @connection.read_line(max_reply_size).utf8_lossy()
   ["piece", offset, size, checksum] = line.words().list() else return :line(line)
   bytes = @connection.read_exact(number(size))
   expect bytes == Footage("film").read(number(offset), bytes.size)
