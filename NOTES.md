@@ -26,11 +26,14 @@
 - A byte of made-up film depends only on the film's name and its offset.
 - The server remembers nothing between plans, and takes the phone's word for what it has.
 - Any `play` stops the one before it on that connection, even if it's refused or gets an error.
+- A `play` is only answered once the phone's system has acknowledged all that was sent before it, so
+  that the two clocks start together. That can add a round trip. Later commands wait their turn.
 - A server that's up to a second behind sends the late pieces at once, so it briefly exceeds the peak.
 - Other commands are answered between pieces. The plan leaves no room for their replies.
 - An unknown, repeated or missing field is a bad command, as is a value that isn't a 64-bit number.
 - A viewer may be silent while a film is being sent. Otherwise, even in a pause, a minute's silence
-  closes the connection. So does a minute in which a send can't go out.
+  closes the connection. So does a minute in which a send can't go out, or in which none of the
+  backlog ahead of a `play` is acknowledged.
 - A viewer who closes their sending side has left, and the film stops.
 - The system's buffers can hide a short outage from the server, so a phone that runs dry asks for a
   new plan, and doesn't wait for `stalled`.

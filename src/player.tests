@@ -60,7 +60,7 @@ pub fn Player.play(
 // Drops what's left of the plan before, and any sizes.
 fn Player.skip_to_reply(edit self) -> Text {
   loop {
-    message = @wire.next(1ms) else panic("there's no reply")
+    message = @wire.next(11ms) else panic("there's no reply")  // It looks at its backlog every 10.
     :line(line) = message else continue
     if line.cut(' ').0 is not "stalled" | "done" | "sizes" { return line }
   }

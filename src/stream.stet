@@ -1,4 +1,5 @@
 // Sends a plan's pieces on time, while listening for the viewer's next command.
+import net
 import tasks
 import server/listener
 import ./film { Offset }
@@ -8,12 +9,32 @@ import ./plan { Plan }
 import ./protocol { max_line_size }
 
 const max_lateness = 1s
+const backlog_check_interval = 10ms
+const max_backlog_stall = 60s
 const never_woken = tasks.Notify.new()  // Only the viewer and the clock end a stream's waits.
 
 pub type Stream { plan: Plan, footage: Footage, started: MonotonicTime, pub readonly sent: Offset }
   claim @plan.viewing.have <= @sent <= @plan.viewing.film.size()
 
 pub type Progress = has_command | ended
+
+// Waits until all that's been sent has reached the phone. The phone's clock starts when `playing`
+// arrives, so if that line waited behind a backlog, the pieces would be early and overflow it.
+pub fn wait_for_backlog(edit connection: listener.Connection) {
+  connection.flush()
+  var backlog = net.Net.unacked_bytes(connection.socket), moved_at = Clock.monotonic()
+  while backlog > 0 {
+    if listener.is_draining() { fail listener.EndReason.draining }
+    if Clock.monotonic() - moved_at >= max_backlog_stall { fail listener.EndReason.aborted }
+    if connection.wait_for(never_woken, backlog_check_interval, () => false) is :peer_closed {
+      fail listener.EndReason.closed
+    }
+
+    left = net.Net.unacked_bytes(connection.socket)
+    if left < backlog { moved_at = Clock.monotonic() }
+    backlog = left
+  }
+}
 
 // The plan's clock starts now.
 pub fn Stream.new(take plan: Plan, footage: Footage) -> Stream {

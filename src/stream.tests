@@ -1,8 +1,8 @@
 import fake_net
 import ./film { Film }
-import ./wire { Message, Wire, with_film }
+import ./wire { Arrived, Message, Tally, Wire, with_film }
 
-with fake_net
+with fake_net, Arrived = Tally {}
 
 // A piece of 1,000 bytes is due every 100 ms, and the network has room for just one. The scenario
 // starts once the first has come.
@@ -80,24 +80,61 @@ test "other commands are answered between pieces, and can't starve the film" {
   })
 }
 
-test "a new plan that waits behind an outage's backlog doesn't overflow the phone" {
-  with_film(Frozen.of(Film(10, List.filled(50, 1000))), 100_000, () => {
-    var wire = Wire()
-    playing: Message = :line("playing shortest=100 delay=100 peak=10000 from=0")
-    wire.send("play film speed=10000 buffer=2000")
-    expect wire.next(1s) == playing
+const first_reply: Message = :line("playing shortest=100 delay=100 peak=10000 from=0")
 
-    // The old plan's pieces pile up in the outage, and then take a second to cross the link.
+// The phone asks for a new plan after an outage, in which 21 pieces have piled up.
+fn with_backlog(sigterm_ms: Int = 1 << 53, scenario: fn(edit Wire)) {
+  with_film(Frozen.of(Film(10, List.filled(50, 1000))), 100_000, sigterm_ms, () => {
+    var wire = Wire()
+    wire.send("play film speed=10000 buffer=2000")
+    expect wire.next(1s) == first_reply
     _ = tasks.sleep(2050ms)
     wire.send("play film speed=10000 buffer=2000")
-    _ = tasks.sleep(1s)
-    for piece in 0..21 { expect wire.next(1s) == :piece(1000 * piece, 1000) }
+    scenario(edit wire)
+  })
+}
 
-    expect wire.next(1s) == playing
+fn receive_backlog(edit wire: Wire, time_per_piece: Duration = 0s) {
+  for piece in 0..21 {
+    _ = tasks.sleep(time_per_piece)
+    message = wire.next(1s)
+    expect message == :piece(1000 * piece, 1000)
+  }
+}
+
+test "a new plan that waits behind an outage's backlog doesn't overflow the phone" {
+  time_per_piece = each(50ms, 59s)
+  with_backlog(wire => {
+    receive_backlog(edit wire, time_per_piece)
+    expect wire.next(11ms) == first_reply
     started = Clock.monotonic()
     for piece in 0..50 {
       expect wire.next(1s) == :piece(1000 * piece, 1000)
       expect Clock.monotonic() - started == 100ms * piece
     }
+  })
+}
+
+test "a backlog that doesn't move for a minute closes the connection" {
+  with_backlog(wire => {
+    _ = tasks.sleep(61s)
+    expect receive_backlog(edit wire) fails :aborted
+  })
+}
+
+test "a viewer who closes their sending side behind a backlog gets no new plan" {
+  with_backlog(wire => {
+    wire.close_sending_side()
+    _ = tasks.sleep(1s)
+    receive_backlog(edit wire)
+    expect wire.next(1s) fails :closed
+  })
+}
+
+test "a shutdown doesn't wait for a backlog" {
+  with_backlog(sigterm_ms: 3000, wire => {
+    _ = tasks.sleep(1s)
+    receive_backlog(edit wire)
+    expect wire.next(1s) == :line("bye shutting-down")
   })
 }

@@ -8,7 +8,7 @@ import ./film { max_frames }
 import ./footage { Footage }
 import ./plan { Plan }
 import ./protocol { Request, max_line_size }
-import ./stream { Stream }
+import ./stream { Stream, wait_for_backlog }
 
 // At worst, a curve has a corner at every frame. Its lists take more room while they're growing.
 const plan_bytes_per_frame = 16
@@ -72,6 +72,7 @@ fn send_plan(edit connection: listener.Connection, films: Catalog, request: Requ
 }
 
 fn start_stream(edit connection: listener.Connection, films: Catalog, request: Request) -> Stream? {
+  wait_for_backlog(edit connection)  // This comes first, since planning reserves memory.
   plan = try plan_or_refuse(edit connection, films, request)
   connection.send(protocol.playing_line(plan))
   Stream(plan, Footage(request.name))

@@ -4,9 +4,9 @@ import ./film { Film }
 import ./model { Case, Model }
 import ./player { Player, least }
 import ./viewing { max_delay }
-import ./wire { with_film }
+import ./wire { Arrived, Tally, with_film }
 
-with fake_net
+with fake_net, Arrived = Tally {}
 
 type Interruption = pause | change_of_speed | outage | lost_connection
 

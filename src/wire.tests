@@ -16,20 +16,62 @@ const max_reply_size = 10_000
 const never_woken = tasks.Notify.new()
 
 // The film is called `film`. The server's sends wait once `in_transit` bytes are unread.
-pub fn with_film(film: Frozen<Film>, in_transit: Int, scenario: fn()) {
+pub fn with_film(film: Frozen<Film>, in_transit: Int, sigterm_ms: Int = 1 << 53, scenario: fn()) {
   fake_net.Network.set_faults(fake_net.Faults { ..fake_net.no_faults, buffer_bytes: in_transit })
   tasks.cancel_when(
     () => {
       _ = tasks.sleep(1ms)
       scenario()
     },
-    () => serve(Map.of_pairs([("film", film)])),
+    () => serve(Map.of_pairs([("film", film)]), sigterm_ms),
   )
 }
 
-fn serve(films: Catalog) {
-  // The default fake would shut the server down after 100 seconds.
-  with net.Signal = fakes.FakeSignal { at_ms: 1 << 53 } {
+// How many bytes have reached the phone on its latest connection.
+pub shared port Arrived = Tally { total, add, reset }
+
+pub type Tally { pub bytes: Int = 0 }
+
+fn Tally.total(self) -> Int { @bytes }
+
+fn Tally.add(edit self, bytes: Int) { @bytes += bytes }
+
+fn Tally.reset(edit self) { @bytes = 0 }
+
+// The fake network never reports a backlog. Here a message is acknowledged when the phone takes it.
+type AcknowledgingNet {}
+
+AcknowledgingNet is net.Net {
+  fn unacked_bytes(self, c: net.Conn) -> Int { max(net.Net.bytes_written(c) - Arrived.total(), 0) }
+
+  forward listen,
+    listen_as,
+    accept,
+    connect,
+    connect_public,
+    read,
+    write,
+    write_pieces,
+    write_counted,
+    read_some,
+    peek,
+    write_some,
+    wait_for_any,
+    wait_for_close,
+    bytes_written,
+    peer_key,
+    cancel_on_close,
+    shutdown,
+    cancel_holder,
+    close,
+    reset_on_close,
+    is_open,
+    keep_open,
+    attach_to_task
+}
+
+fn serve(films: Catalog, sigterm_ms: Int) {
+  with net.Signal = fakes.FakeSignal { at_ms: sigterm_ms }, net.Net = AcknowledgingNet {} {
     _ = listener.serve(
       "127.0.0.1",
       port,
@@ -46,6 +88,7 @@ pub type Message = piece(offset: Int, size: Int) | line(Text)
 pub unique type Wire { socket: net.Conn, connection: Connection }
 
 pub fn Wire.new() -> Wire {
+  Arrived.reset()
   socket = net.connect("127.0.0.1", port)
   connection = listener.wrap_outgoing(socket.id(), forever)
   Wire { socket, connection }
@@ -59,14 +102,18 @@ pub fn Wire.send(edit self, line: Str) {
 pub fn Wire.close_sending_side(self) { net.Net.shutdown(@socket) }
 
 // Whether the server has sent something that hasn't reached the phone yet.
-pub fn Wire.is_backed_up(self) -> Bool { not net.read_would_block(@socket) }
+pub fn Wire.is_backed_up(self) -> Bool {
+  @connection.buffered_size() > 0 or not net.read_would_block(@socket)
+}
 
 // Returns none if nothing comes in time. A piece's bytes and checksum are checked here.
 pub fn Wire.next(edit self, timeout: Duration) -> Message? {
   if @connection.wait_for_input_or(never_woken, timeout, () => false) is not :input { return none }
   line = @connection.read_line(max_reply_size).utf8_lossy()
+  Arrived.add(line.size + 1)
   ["piece", offset, size, checksum] = line.words().list() else return :line(line)
   bytes = @connection.read_exact(number(size))
+  Arrived.add(bytes.size)
   expect bytes == Footage("film").read(number(offset), bytes.size)
   expect checksum == crc.crc32(0, bytes).hex(8)
   :piece(number(offset), bytes.size)

@@ -12,6 +12,7 @@ import server/listener { Connection }
 
 const most_frames = 1_000_000
 const viewer_count = 40
+const backlog_pages = 24  // 216 KB, which is over a receive buffer but within a send buffer.
 const short_frame_size = 1000
 const short_film_size = 50 * short_frame_size
 
@@ -25,10 +26,14 @@ fn main() {
     else panic("the server didn't start")
   if Exec.stream(server, :output)?.next() is none { panic("the server didn't start") }
 
-  _ = tasks.map_index(viewer_count + 1, i => {
+  _ = tasks.map_index(viewer_count + 2, i => {
     socket = net.connect("127.0.0.1", port)
     var connection = listener.wrap_outgoing(socket.id(), 60s)
-    if i == 0 { try_largest_films(edit connection) } else { watch_short_film(edit connection) }
+    match i {
+      0 => try_largest_films(edit connection)
+      1 => watch_behind_backlog(edit connection)
+      else => watch_short_film(edit connection)
+    }
   })
 
   if exec.stop(server, :term, 10s) is not :exited(0) { panic("the server didn't stop cleanly") }
@@ -71,6 +76,18 @@ fn watch_short_film(edit connection: Connection) {
     expect_line(edit connection, "playing shortest=40 delay=40 peak=25000 from={have}")
     have = receive_pieces(edit connection, have, started)
   }
+}
+
+// The sizes are more than this side's system will hold, so the film has to wait until they're read.
+fn watch_behind_backlog(edit connection: Connection) {
+  connection.send("sizes largest\n".repeat(backlog_pages) + "play short speed=25000 buffer=8000\n")
+  connection.flush()
+  _ = tasks.sleep(500ms)
+
+  started = Clock.monotonic()
+  for _ in 0..backlog_pages { _ = connection.read_line(10_000) }
+  expect_line(edit connection, "playing shortest=40 delay=40 peak=25000 from=0")
+  _ = receive_pieces(edit connection, 0, started)
 }
 
 // Returns how much of the film has come. A busy machine may stall the server before the end.
