@@ -60,3 +60,32 @@ test "the pieces neither overflow a fast link nor run dry on one at the peak rat
     expect arrived >= 1000 * sizes[..frame + 1].sum()
   }
 }
+
+// README.md tells a phone to start a second late, and to keep this many seconds' worth of room.
+const spare_seconds = 1
+
+type Jitter = Int where 0 <= it <= 1000
+
+test "a phone that allows for jitter doesn't overflow, even if it's `playing` that's held up" (
+  case: Case,
+  scale: Scale,
+  jitter: Jitter,
+) {
+  (model, speed) = (case.model(scale), case.speed * scale)
+  plan = Plan(model.viewing(), speed, 0) catch _ { return }
+  pieces = all_pieces(plan)
+  for frame in model.frame..model.sizes.size {
+    plays_at = jitter + 1000 + plan.delay + model.time_of(frame)
+    arrived = model.have + pieces.filter(piece => piece.send_at < plays_at).sum(piece => piece.size)
+    expect arrived - model.start_of(frame) <= model.buffer + spare_seconds * speed
+  }
+}
+
+test "a steady film fills all the room that's kept for jitter" {
+  film = Frozen.of(Film(25, List.filled(100, 640)))
+  plan = Plan(Viewing { film, buffer: 640, first_frame: 0, have: 0 }, 16_000, 0)
+
+  // `playing` comes a second late, and the phone waits another.
+  arrived = all_pieces(plan).filter(piece => piece.send_at < 2000 + plan.delay)
+  expect arrived.sum(piece => piece.size) == 640 + spare_seconds * 16_000
+}
