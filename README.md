@@ -50,13 +50,14 @@ rates are in bytes a second. Frames are numbered from 0.
 is their CRC-32, in hex. The phone starts its clock when `playing` arrives, and plays the first frame
 `delay` later. Frame `n` plays `n * 1000 / fps` after frame 0, rounded down, and then leaves the
 buffer. A plan has no slack for jitter. To allow a second, a phone can start a second late, and name
-a buffer that's smaller than its own by a second at its speed.
+a buffer that's smaller than its own by two seconds at its speed, since `playing` may be late too.
 
 **Pauses and outages.** The phone sends `play` again with `frame=` and `have=`, on the same
 connection or a new one, and gets a fresh plan. It does that after a pause, a lost connection, a bad
-checksum, a change of speed or running dry. Until the reply comes, it drops any piece that it has no
-room for. If the server falls over a second behind, it sends `stalled sent=OFFSET` and stops, and
-the phone carries on in the same way.
+checksum, a change of speed, running dry, or a piece that it has no room for, which means that
+`playing` was held up. Until the reply comes, it drops any piece that it has no room for. If the
+server falls over a second behind, it sends `stalled sent=OFFSET` and stops, and the phone carries
+on in the same way.
 
 **Refusals.** `refused frame=N reason=too-slow` names the first frame that would fail, however long
 the viewer waited. More speed or more memory would get past it. The reason is `frame-too-large` if

@@ -62,7 +62,7 @@ test "the pieces neither overflow a fast link nor run dry on one at the peak rat
 }
 
 // README.md tells a phone to start a second late, and to keep this many seconds' worth of room.
-const spare_seconds = 1
+const spare_seconds = 2
 
 type Jitter = Int where 0 <= it <= 1000
 
