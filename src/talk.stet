@@ -82,6 +82,16 @@ fn start_stream(edit connection: listener.Connection, films: Catalog, request: R
 fn plan_or_refuse(edit connection: listener.Connection, films: Catalog, request: Request) -> Plan? {
   claim if succeeds and result is some(plan) { request.is_met_by(films, plan) }
 
+  // A viewer is only turned down for a bad request, or with the refusal for their own numbers.
+  claim if succeeds and result is none {
+    protocol.problem_line called or protocol.refusal_line called
+  }
+
+  claim before protocol.problem_line(_) { not request.is_valid(films) }
+  claim before protocol.refusal_line(viewing, refusal) {
+    request.names(films, viewing) and viewing.shortest_delay(request.speed) fails refusal
+  }
+
   order = request.check(films) catch problem {
     connection.send(protocol.problem_line(problem))
     return none
