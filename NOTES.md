@@ -31,9 +31,9 @@
 - A server that's up to a second behind sends the late pieces at once, so it briefly exceeds the peak.
 - Other commands are answered between pieces. The plan leaves no room for their replies.
 - An unknown, repeated or missing field is a bad command, as is a value that isn't a 64-bit number.
-- A viewer may be silent while a film is being sent. Otherwise, even in a pause, a minute's silence
-  closes the connection. So does a minute in which a send can't go out, or in which none of the
-  backlog ahead of a `play` is acknowledged.
+- A viewer may be silent while a film is being sent, unless they're partway through a command.
+  Otherwise, even in a pause, a minute's silence closes the connection. So does a minute in which a
+  send can't go out, or in which none of the backlog ahead of a `play` is acknowledged.
 - A viewer who closes their sending side has left, and the film stops.
 - The system's buffers can hide a short outage from the server, so a phone that runs dry asks for a
   new plan, and doesn't wait for `stalled`.

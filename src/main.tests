@@ -174,6 +174,16 @@ test "a command that arrives slowly is answered, and doesn't disturb the film" {
   })
 }
 
+test "a command that's left unfinished for a minute closes the connection, even during a film" {
+  with_server(() => {
+    var phone = Phone("phone")
+    phone.send("play long speed=100 buffer=100\npau", listen_for: 59s)
+    expect phone.lines.size == 1
+    phone.send("", listen_for: 3s)
+    expect phone.lines[1..] == ["bye idle"] and phone.is_closed
+  })
+}
+
 test "a bad line during a film closes the connection at once" {
   line = each("hello\n", "x".repeat(258))
   with_server(() => {
