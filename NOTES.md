@@ -7,8 +7,16 @@
   the connection's full speed. A viewer is always told the shortest delay, and gets it unless they
   ask for a longer one. The peak is the lowest there is for the delay that they get.
 - **Does a viewer's speed include overhead?** It's taken to count the film's bytes alone, so a phone
-  has to leave room for each piece's header, for TCP and for jitter. A frame is in time once its
-  own bytes have come, though the piece that it ends in may need up to one byte's time more.
+  has to leave room for each piece's header, for TCP and for jitter. At 16,000 bytes a second and 25
+  frames, headers add 4%, so a phone that names its link's whole speed falls a second behind in
+  about 25 s. The server could take the headers off instead, but would then refuse more films. A
+  frame is in time once its own bytes have come, though its piece may need one byte's time more.
+- **What if `playing` itself is held up?** An outage just then starts the phone's clock late, and
+  it's sent more than fits. It's left to the phone to drop that piece and ask again. The server
+  could wait for `playing` to be acknowledged, but every film would then start a round trip late.
+- **Should one viewer be limited?** The spec has no sign-in or quota. Anyone can ask for a delay of
+  31 years and keep a place in silence, or send commands fast enough to hold up new viewers for
+  seconds. With a film of 1,000,000 frames, a 24 GB machine has under 800 places.
 
 ## Rules that must always hold
 1. My film never runs dry: the plan has all of each frame on my phone by the time that it plays.

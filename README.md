@@ -40,7 +40,7 @@ rates are in bytes a second. Frames are numbered from 0.
 
 | Field | Meaning | Default |
 |-|-|-|
-| `speed=` | What the connection can carry, from 1 to 100,000,000 | required |
+| `speed=` | How much film the connection can carry (see *Overhead*), from 1 to 100,000,000 | required |
 | `buffer=` | What the phone can hold, from 1 to 1,000,000,000 | required |
 | `delay=` | Wait at least this long to start, which can lower the peak | the shortest delay |
 | `frame=` | The next frame to play | 0 |
@@ -51,6 +51,10 @@ is their CRC-32, in hex. The phone starts its clock when `playing` arrives, and 
 `delay` later. Frame `n` plays `n * 1000 / fps` after frame 0, rounded down, and then leaves the
 buffer. A plan has no slack for jitter. To allow a second, a phone can start a second late, and name
 a buffer that's smaller than its own by two seconds at its speed, since `playing` may be late too.
+
+**Overhead.** A plan counts only the film's bytes, so a phone that names its link's whole speed can
+run dry. It has to leave room for TCP, for replies to its other commands, and for a header of up to
+34 bytes on each piece. There's up to one piece for each frame, and one more for each 4,096 bytes.
 
 **Pauses and outages.** The phone sends `play` again with `frame=` and `have=`, on the same
 connection or a new one, and gets a fresh plan. It does that after a pause, a lost connection, a bad
@@ -89,15 +93,19 @@ that frame alone is larger than the buffer.
   buffer, however little the phone has. All of the above holds for the new plan too.
 
 **Where the proofs stop.** They don't cover running out of memory or processor time, or what the
-network does with a piece. They say what may be sent, and not that the server gets round to it.
+network does with a piece. They count only the film's bytes, and take the phone's clock to start
+with the server's. They say what may be sent, and not that the server gets round to it.
 
 **Only tested:**
 - That a request is answered, that pieces really leave on time, and that `pause` and a new `play`
   stop the old plan. A simulated phone with a buffer watches generated films through pauses, outages,
   lost connections and changes of speed, and must never overflow or run dry.
+- That a new plan waits until earlier pieces and replies have reached the phone, so that the clocks
+  do start together. It can't see a backlog in a proxy, or on a system that doesn't report one.
+- That the room which a phone keeps for jitter is enough.
 - That the server catches up when it's a second behind, and says `stalled` a millisecond later.
-- The reading of commands and films' files, the wording of replies, the made-up bytes and their
-  checksums, that pieces are no smaller than they need be, the time limits and shutting down.
+- The reading of commands and films' files, the words and numbers in replies, the made-up bytes and
+  their checksums, how many pieces there are, the time limits and shutting down.
 
 Turning a viewer away with `bye full` is left to the listener library, and isn't tested here.
 
