@@ -1,22 +1,8 @@
 # Notes
 
 ## Open questions
-- **Where do films come from?** The spec doesn't say. A slow phone can't upload every frame's size,
-  so the operator puts them in a folder, and a viewer asks for a film by name.
-- **Shortest delay or lowest peak?** They pull against each other, since the shortest delay needs
-  the connection's full speed. A viewer is always told the shortest delay, and gets it unless they
-  ask for a longer one. The peak is the lowest there is for the delay that they get.
-- **Does a viewer's speed include overhead?** It's taken to count the film's bytes alone, so a phone
-  has to leave room for each piece's header, for TCP and for jitter. At 16,000 bytes a second and 25
-  frames, headers add 4%, so a phone that names its link's whole speed falls a second behind in
-  about 25 s. The server could take the headers off instead, but would then refuse more films. A
-  frame is in time once its own bytes have come, though its piece may need one byte's time more.
-- **What if `playing` itself is held up?** An outage just then starts the phone's clock late, and
-  it's sent more than fits. It's left to the phone to drop that piece and ask again. The server
-  could wait for `playing` to be acknowledged, but every film would then start a round trip late.
-- **Should one viewer be limited?** The spec has no sign-in or quota. Anyone can ask for a delay of
-  31 years and keep a place in silence, or send commands fast enough to hold up new viewers for
-  seconds. With a film of 1,000,000 frames, a 24 GB machine has under 800 places.
+- **May `peak` be under 100 with `link=`?** It's taken to be the lowest whole speed that would do,
+  even where `link=` can't name one that low. `needs-link=` is always in range.
 
 ## Rules that must always hold
 1. My film never runs dry: the plan has all of each frame on my phone by the time that it plays.
@@ -26,6 +12,11 @@
 5. I'm only refused a film that no schedule could play, and I'm told the first frame that would fail.
 6. I get each byte of the film once, in order and with a checksum, at the pace of the plan.
 7. After a pause or an outage I carry on from the byte that I have, and these rules still hold.
+8. With `link=`, these rules hold on the link that I named, for whole pieces with their headers, and
+   with any jitter up to what I named.
+9. With the link or the buffer that a refusal gives, I'm accepted, and with less I'm not.
+10. A film that I'm accepted for from its first byte is never refused later on, with the same link,
+    jitter and buffer.
 
 ## Other rules
 - Films are read once, at the start. A bad file or name stops the server, with exit code 1.
@@ -36,6 +27,9 @@
 - Any `play` stops the one before it on that connection, even if it's refused or gets an error.
 - A `play` is only answered once the phone's system has acknowledged all that was sent before it, so
   that the two clocks start together. That can add a round trip. Later commands wait their turn.
+- With `link=`, a piece that the phone has part of is sent from `have`, and still costs 100 more.
+- With `link=`, a frame that fits in the buffer but whose pieces don't is refused as `too-slow`, with
+  `needs-link=none`.
 - A server that's up to a second behind sends the late pieces at once, so it briefly exceeds the peak.
 - Other commands are answered between pieces. The plan leaves no room for their replies.
 - An unknown, repeated or missing field is a bad command, as is a value that isn't a 64-bit number.
