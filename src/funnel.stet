@@ -1,14 +1,13 @@
-// Pulls a string taut through a row of gates, in time that's linear in their number.
+// Pulls a string taut between two rows of points, in time that's linear in their number.
 //
-// Of all the curves through the gates, the taut one has the lowest peak rate and varies the least
+// Of all the curves between them, the taut one has the lowest peak rate and varies the least
 // (Salehi and others, "Supporting stored video", 1996).
 part proofs/funnel, proofs/taut
 
-import ./curve { Point, Time, excess }
-import ./film { Offset }
+import ./curve { Point, excess }
 
 // The string is settled as far as the last of `corners`. From there, `floor` is the taut path to
-// the bottom of the latest gate, and `ceiling` is the one to its top. The string runs between them.
+// the latest low point, and `ceiling` is the one to the latest high. The string runs between them.
 pub type Funnel {
   corners: List<Point>,
   floor: Deque<Point> = Deque(),
@@ -18,9 +17,8 @@ pub type Funnel {
 }
   claim is_side(:floor, @lows, @corners, @floor.items(), @ceiling.items())
   claim is_side(:ceiling, @highs, @corners, @ceiling.items(), @floor.items())
-  claim tip(@corners, @floor.items()).time == tip(@corners, @ceiling.items()).time
 
-// The bottoms of all the gates so far, or their tops.
+// All the points so far that the string has to pass above, or all that it has to pass below.
 pub type Bounds = ProofOnly<List<Point>>
 
 pub table Side | sign: Int {
@@ -57,33 +55,44 @@ pub spec fn Side.other(self) -> Side {
 
 pub spec fn Funnel.start(self) -> Point { @corners[0] }
 
-// The bottom of the latest gate, or the start if there's none.
+// The latest point that the string passes above, or the start if there's none.
 pub spec fn Funnel.end(self) -> Point { tip(@corners, @floor.items()) }
 
+// The latest point that it passes below, or the start if there's none.
+pub spec fn Funnel.top(self) -> Point { tip(@corners, @ceiling.items()) }
+
 pub fn Funnel.new(start: Point) -> Funnel {
-  claim result.start() == start and result.end() == start
+  claim result.start() == start and result.end() == start and result.top() == start
   claim result.lows.is_empty() and result.highs.is_empty()
 
   Funnel { corners: [start] }
 }
 
-pub fn Funnel.pass_between(edit self, time: Time, low: Offset, high: Offset) {
-  require low <= high
-  proved require time > @end().time
+// Points come in order of time. If a high and a low have the same time, the high comes first.
+pub fn Funnel.pass_below(edit self, high: Point) {
+  proved require high.time > @top().time and high.time > @end().time
   claim never panics
   claim terminates
-  claim @start() == old @start() and @end() == Point { time, offset: low }
-  claim @lows == old @lows + [Point { time, offset: low }]
-  claim @highs == old @highs + [Point { time, offset: high }]
+  claim @start() == old @start() and @end() == old @end() and @top() == high
+  claim @lows == old @lows and @highs == old @highs + [high]
 
-  (bottom, top) = (Point { time, offset: low }, Point { time, offset: high })
-  extend(edit @corners, edit @ceiling, edit @floor, :ceiling, top, @highs, @lows)
-  @highs = proof_only(@highs + [top])
-  extend(edit @corners, edit @floor, edit @ceiling, :floor, bottom, @lows, @highs)
-  @lows = proof_only(@lows + [bottom])
+  extend(edit @corners, edit @ceiling, edit @floor, :ceiling, high, @highs, @lows)
+  @highs = proof_only(@highs + [high])
 }
 
-// Returns the string's corners.
+pub fn Funnel.pass_above(edit self, low: Point) {
+  proved require low.time > @end().time and low.time >= @top().time
+  proved require every high in @highs { high.time < low.time or high.offset >= low.offset }
+  claim never panics
+  claim terminates
+  claim @start() == old @start() and @end() == low and @top() == old @top()
+  claim @lows == old @lows + [low] and @highs == old @highs
+
+  extend(edit @corners, edit @floor, edit @ceiling, :floor, low, @lows, @highs)
+  @lows = proof_only(@lows + [low])
+}
+
+// Returns the string's corners. It ends at the latest low point.
 pub fn Funnel.finish(take self) -> List<Point> {
   claim never panics
   claim is_taut(:floor, old @lows, result) and is_taut(:ceiling, old @highs, result)

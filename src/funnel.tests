@@ -1,8 +1,15 @@
+import ./curve { Time }
+import ./film { Offset }
+
 data Gate { time: Time, low: Offset, high: Offset }
 
 fn pull_taut(gates: [Gate]) -> List<Point> {
   var funnel = Funnel(Point { time: 0, offset: 0 })
-  for gate in gates { funnel.pass_between(gate.time, gate.low, gate.high) }
+  for gate in gates {
+    funnel.pass_below(Point { time: gate.time, offset: gate.high })
+    funnel.pass_above(Point { time: gate.time, offset: gate.low })
+  }
+
   funnel.finish()
 }
 
@@ -15,6 +22,16 @@ test "the string works ahead of a steep rise, as far as the ceiling lets it" {
     Gate { time: 8, low: 14, high: 14 },
   ])
   expect corners.map(corner => (corner.time, corner.offset)) == [(0, 0), (3, 6), (4, 12), (8, 14)]
+}
+
+test "a low point and a high one needn't have the same time" {
+  var funnel = Funnel(Point { time: 0, offset: 0 })
+  funnel.pass_above(Point { time: 1, offset: 4 })
+  funnel.pass_below(Point { time: 2, offset: 4 })
+  funnel.pass_below(Point { time: 3, offset: 9 })
+  funnel.pass_above(Point { time: 4, offset: 10 })
+  expect funnel.finish().map(corner => (corner.time, corner.offset))
+    == [(0, 0), (1, 4), (2, 4), (4, 10)]
 }
 
 type Small = Int where 0 <= it <= 6

@@ -121,7 +121,8 @@ fn taut_corners(viewing: Viewing, delay: Delay) -> List<Point> {
 
     time = viewing.time_of(frame) + delay
     if time == 0 { continue }  // There's only no delay if the phone has this frame already.
-    funnel.pass_between(time, film.end_of(frame), min(film.start_of(frame) + buffer, film.size()))
+    funnel.pass_below(Point { time, offset: min(film.start_of(frame) + buffer, film.size()) })
+    funnel.pass_above(Point { time, offset: film.end_of(frame) })
   }
 
   funnel.finish()
