@@ -1,10 +1,13 @@
 // A sending curve: how far into the film the server has got at each millisecond.
 part proofs/curve
 
-import ./film { Offset }
+import ./film { max_film_size }
 
 pub type Time = Int where 0 <= it <= 1 << 42
-pub data Point { time: Time, offset: Offset }
+
+// An offset in the film, plus any overhead that the plan has sent before it.
+pub type Position = Int where 0 <= it <= 2 * max_film_size
+pub data Point { time: Time, offset: Position }
 
 // The curve runs straight from each corner to the next, and is level after the last.
 pub type Curve { pub readonly corners: List<Point> } where corners.size >= 1
@@ -32,7 +35,7 @@ pub fn Curve.through(take corners: List<Point>) -> Curve? {
 }
 
 // The whole bytes that the curve has reached by this time.
-pub fn Curve.offset_at(self, time: Time) -> Offset {
+pub fn Curve.offset_at(self, time: Time) -> Position {
   claim if time == 0 { result == @corners[0].offset }
   claim if time >= @end().time { result == @end().offset }
   claim every i in 1..@corners.size {
@@ -50,7 +53,7 @@ pub fn Curve.offset_at(self, time: Time) -> Offset {
 }
 
 // The same, but with any byte that the curve is partway through.
-pub fn Curve.begun_at(self, time: Time) -> Offset {
+pub fn Curve.begun_at(self, time: Time) -> Position {
   claim if time == 0 { result == @corners[0].offset }
   claim if time >= @end().time { result == @end().offset }
   claim every i in 1..@corners.size {
@@ -68,7 +71,7 @@ pub fn Curve.begun_at(self, time: Time) -> Offset {
 }
 
 // This does the work of both `offset_at` and `begun_at` with one search, and no division.
-pub fn Curve.is_between(self, time: Time, low: Offset, high: Offset) -> Bool {
+pub fn Curve.is_between(self, time: Time, low: Position, high: Position) -> Bool {
   claim never panics
   claim result == (@offset_at(time) >= low and @begun_at(time) <= high)
 
@@ -81,7 +84,7 @@ pub fn Curve.is_between(self, time: Time, low: Offset, high: Offset) -> Bool {
 }
 
 // The millisecond in which the curve begins the byte at this offset.
-pub fn Curve.time_of(self, offset: Offset) -> Time {
+pub fn Curve.time_of(self, offset: Position) -> Time {
   require @corners[0].offset <= offset < @end().offset
   claim result < @end().time and @begun_at(result) <= offset < @begun_at(result + 1)
 

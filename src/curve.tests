@@ -1,4 +1,4 @@
-fn curve(corners: [(Time, Offset)]) -> Curve? {
+fn curve(corners: [(Time, Position)]) -> Curve? {
   Curve.through(corners.map(((time, offset)) => Point { time, offset }))
 }
 

@@ -1,7 +1,6 @@
-import ./curve { Time }
-import ./film { Offset }
+import ./curve { Position, Time }
 
-data Gate { time: Time, low: Offset, high: Offset }
+data Gate { time: Time, low: Position, high: Position }
 
 fn pull_taut(gates: [Gate]) -> List<Point> {
   var funnel = Funnel(Point { time: 0, offset: 0 })

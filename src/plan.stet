@@ -113,7 +113,7 @@ fn taut_corners(viewing: Viewing, delay: Delay) -> List<Point> {
   claim never panics
   claim is_taut_string(viewing, delay, result)
 
-  Viewing { film, buffer, first_frame, have } = viewing
+  Viewing { film, buffer, first_frame, have, .. } = viewing
   var funnel = Funnel(Point { time: 0, offset: have })
   for frame in first_frame..film.frame_count() {
     invariant funnel.start() == Point { time: 0, offset: have }
@@ -131,7 +131,7 @@ fn taut_corners(viewing: Viewing, delay: Delay) -> List<Point> {
 fn is_safe_curve(viewing: Viewing, delay: Delay, curve: Curve) -> Bool {
   claim result == is_safe_throughout(viewing, delay, curve)
 
-  Viewing { film, buffer, first_frame, have } = viewing
+  Viewing { film, buffer, first_frame, have, .. } = viewing
   for frame in first_frame..film.frame_count() {
     time = viewing.time_of(frame) + delay
     full = min(film.start_of(frame) + buffer, film.size())

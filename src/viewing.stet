@@ -4,7 +4,9 @@
 // millibytes, or thousandths of a byte, and nothing has to be rounded.
 part proofs/viewing
 
+import ./curve { Position }
 import ./film { Film, Offset }
+import ./transport { Transport, overhead_between, piece_size }
 
 pub const max_speed = 100_000_000
 pub const max_buffer = 1_000_000_000
@@ -17,7 +19,13 @@ pub type Delay = Int where 0 <= it <= max_delay
 
 // A phone that will play a film from `first_frame` on, and has its bytes up to the offset `have`.
 // A frame leaves the buffer at the moment that it plays.
-pub data Viewing { film: Frozen<Film>, buffer: Buffer, first_frame: Int, have: Offset }
+pub data Viewing {
+  film: Frozen<Film>,
+  buffer: Buffer,
+  first_frame: Int,
+  have: Offset,
+  transport: Transport = :bytes,
+}
   where 0 <= first_frame < film.frame_count()
     and film.start_of(first_frame) <= have <= min(film.size(), film.start_of(first_frame) + buffer)
 
@@ -33,10 +41,62 @@ pub fn Viewing.time_of(self, frame: Int) -> Int {
   @film.time_of(frame) - @film.time_of(@first_frame)
 }
 
+// Where the piece that starts at this offset ends, with `link=`.
+pub fn Viewing.piece_end(self, offset: Offset) -> Offset {
+  min((offset / piece_size + 1) * piece_size, @film.size())
+}
+
+// The position at which the film has been sent up to this offset.
+pub fn Viewing.position_of(self, offset: Offset) -> Position {
+  match @transport {
+    :bytes => offset
+    :pieces(_) => offset + overhead_between(@have, offset)
+  }
+}
+
+// The position that has to be reached before a frame can play.
+pub fn Viewing.floor(self, frame: Int) -> Position {
+  require 0 <= frame < @film.frame_count()
+
+  end = @film.end_of(frame)
+  if @transport is :bytes or end <= @have { return end }
+  @position_of(@piece_end(end - 1))
+}
+
+// The position that there's room for until a frame has played.
+pub fn Viewing.ceiling(self, frame: Int) -> Position {
+  require 0 <= frame < @film.frame_count()
+
+  full = min(@film.start_of(frame) + @buffer, @film.size())
+  if @transport is :bytes or full == @film.size() { return @position_of(full) }
+  @position_of(max(full / piece_size * piece_size, @have))
+}
+
+// When a frame's floor has to be reached, counted from when the first frame plays.
+pub fn Viewing.due_at(self, frame: Int) -> Int {
+  require 0 <= frame < @film.frame_count()
+
+  @time_of(frame) - @transport.jitter()
+}
+
+// When a frame's room is sure to be free, counted in the same way.
+pub fn Viewing.freed_at(self, frame: Int) -> Int {
+  require 0 <= frame < @film.frame_count()
+
+  @time_of(frame) + @transport.jitter()
+}
+
 // Whether a schedule plays every frame before `end`, on a connection of this rate. It's what all of
-// the claims mean by a schedule that works. schedule[frame] is how far the film has arrived when
-// that frame plays, in millibytes.
+// the claims mean by a schedule that works.
 pub spec fn Viewing.plays(self, schedule: [Int], rate: Int, delay: Int, end: Int) -> Bool {
+  match @transport {
+    :bytes => @plays_bytes(schedule, rate, delay, end)
+    :pieces(jitter) => @plays_pieces(schedule, rate, delay, jitter, end)
+  }
+}
+
+// schedule[frame] is how far the film has arrived when that frame plays, in millibytes.
+spec fn Viewing.plays_bytes(self, schedule: [Int], rate: Int, delay: Int, end: Int) -> Bool {
   end <= schedule.size and end <= @film.frame_count() and every frame in @first_frame..end {
     schedule[frame] >= 1000 * @film.end_of(frame)
       and schedule[frame] <= 1000 * (@film.start_of(frame) + @buffer)
@@ -48,9 +108,57 @@ pub spec fn Viewing.plays(self, schedule: [Int], rate: Int, delay: Int, end: Int
   }
 }
 
+// schedule[offset] is when the link starts to carry the piece at that offset. The time is
+// multiplied by the rate, so that it needn't be rounded.
+spec fn Viewing.plays_pieces(
+  self,
+  schedule: [Int],
+  rate: Int,
+  delay: Int,
+  jitter: Int,
+  end: Int,
+) -> Bool {
+  @film.size() <= schedule.size
+    and end <= @film.frame_count()
+    and every offset in @have..@film.size() {
+      if @starts_piece(offset) {
+        next = min(offset - offset % 1400 + 1400, @film.size())
+        crossed = schedule[offset] + 1000 * (next - offset + 100)
+        schedule[offset] >= 0
+          and (next == @film.size() or crossed <= schedule[next])
+          and every frame in @first_frame..end {
+            (offset >= @film.end_of(frame) or crossed <= rate * (delay + @time_of(frame) - jitter))
+              and (next <= @film.start_of(frame) + @buffer
+                or schedule[offset] >= rate * (delay + @time_of(frame) + jitter))
+          }
+      }
+    }
+}
+
+pub spec fn Viewing.starts_piece(self, offset: Int) -> Bool {
+  @have <= offset < @film.size() and (offset == @have or offset % 1400 == 0)
+}
+
 // The schedule that sends as fast as the connection and the buffer allow.
 pub spec fn Viewing.eager_schedule(self, rate: Int, delay: Int) -> [Int] {
-  range_list(0, @film.frame_count()).map(frame => @eagerly_sent(rate, delay, frame))
+  count = @film.frame_count()
+  match @transport {
+    :bytes => range_list(0, count).map(frame => @eagerly_sent(rate, delay, frame))
+    :pieces(_) => range_list(0, @film.size()).map(at => @eager_start(rate, delay, at, count))
+  }
+}
+
+// A piece starts as soon as the link could have carried all that's ahead of it, both from time 0
+// and from when any frame before `end` made room for that.
+spec fn Viewing.eager_start(self, rate: Int, delay: Int, offset: Int, end: Int) -> Int {
+  decreases end
+
+  if offset < 0 or offset > @film.size() { return 0 }
+  position = @position_of(offset)
+  if end <= @first_frame or end > @film.frame_count() { return 1000 * (position - @have) }
+  earlier = @eager_start(rate, delay, offset, end - 1)
+  if position < @ceiling(end - 1) { return earlier }
+  max(earlier, rate * (delay + @freed_at(end - 1)) + 1000 * (position - @ceiling(end - 1)))
 }
 
 spec fn Viewing.eagerly_sent(self, rate: Int, delay: Int, frame: Int) -> Int {
@@ -67,6 +175,8 @@ spec fn Viewing.eagerly_sent(self, rate: Int, delay: Int, frame: Int) -> Int {
 }
 
 pub fn Viewing.shortest_delay(self, speed: Speed) -> Delay fails Refusal {
+  require speed >= @transport.min_speed()
+
   // The film plays after this delay, and no schedule plays it after a shorter one.
   claim if succeeds {
     @plays(@eager_schedule(speed, result), speed, result, @film.frame_count())
@@ -129,14 +239,18 @@ pub proof fn can_always_carry_on(viewing: Viewing, later: Viewing, speed: Speed)
 // any frame before it plays.
 pub spec fn Viewing.keeps_up(self, rate: Int, delay: Int) -> Bool {
   every frame in @first_frame..@film.frame_count() {
-    1000 * (@film.end_of(frame) - @have) <= rate * (@time_of(frame) + delay)
+    @keeps_up_from_start(rate, delay, frame)
       and every full in @first_frame..frame + 1 { @keeps_up_between(rate, full, frame) }
   }
 }
 
+pub spec fn Viewing.keeps_up_from_start(self, rate: Int, delay: Int, frame: Int) -> Bool {
+  @floor(frame) <= @have or 1000 * (@floor(frame) - @have) <= rate * (delay + @due_at(frame))
+}
+
 pub spec fn Viewing.keeps_up_between(self, rate: Int, full: Int, frame: Int) -> Bool {
-  1000 * (@film.end_of(frame) - @film.start_of(full) - @buffer)
-    <= rate * (@time_of(frame) - @time_of(full))
+  @floor(frame) <= @ceiling(full)
+    or 1000 * (@floor(frame) - @ceiling(full)) <= rate * (@due_at(frame) - @freed_at(full))
 }
 
 pub fn Viewing.is_too_slow(self, rate: Rate, delay: Delay) -> Bool {
@@ -167,21 +281,21 @@ type Need = head_start(Int) | fails_at(Int)
 
 // Compares the film with a sender that starts as the first frame plays, and never stops. The head
 // start has to make up for that sender's largest shortfall. But a head start is lost where it would
-// overflow the buffer, so a frame fails if its shortfall is more than the least room up to there.
+// overflow the buffer, so a frame fails if its shortfall is more than the least room at any
+// ceiling that's below its floor.
 fn Viewing.need_at(self, rate: Rate) -> Need {
   claim is_need(self, rate, result)
 
-  var head_start = 0, least_room = 1000 * @buffer
+  var head_start = 0, least_room = Int.max_value(), full = @first_frame
   for frame in @first_frame..@film.frame_count() {
-    invariant least_room == room_before(self, rate, frame)
+    floor = @floor(frame)
+    if floor <= @have { continue }
+    while full <= frame and @ceiling(full) < floor {
+      least_room = min(least_room, 1000 * (@ceiling(full) - @have) - rate * @freed_at(full))
+      full += 1
+    }
 
-    // No frame so far has failed.
-    invariant has_room_before(self, rate, frame)
-    invariant head_start == largest_shortfall(self, rate, frame)
-
-    sent = 1000 * @have + rate * @time_of(frame)
-    least_room = min(least_room, 1000 * (@film.start_of(frame) + @buffer) - sent)
-    shortfall = 1000 * @film.end_of(frame) - sent
+    shortfall = 1000 * (floor - @have) - rate * @due_at(frame)
     if shortfall > least_room { return :fails_at(frame) }
     head_start = max(head_start, shortfall)
   }

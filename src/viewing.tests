@@ -1,4 +1,5 @@
 import ./film { FrameSize, max_frames, max_frame_size }
+import ./link_model { LinkCase }
 import ./model { Case }
 
 fn from_start(sizes: [FrameSize], buffer: Buffer) -> Viewing {
@@ -41,4 +42,39 @@ test "the delay and the refusal agree with a simulated phone" (case: Case) {
 
   expect model.first_late_frame(case.speed, delay) is none
   expect delay == 0 or model.first_late_frame(case.speed, delay - 1) is not none
+}
+
+fn on_link(sizes: [FrameSize], buffer: Buffer, jitter: Int) -> Viewing {
+  Viewing { ..from_start(sizes, buffer), transport: :pieces(jitter) }
+}
+
+test "on a link, a frame waits for the whole of its last piece, the headers and the jitter" {
+  expect on_link([1400, 1400], 2800, 0).shortest_delay(1500) == 1000
+  expect on_link([1, 2799], 2800, 0).shortest_delay(1500) == 1000
+  expect on_link([1401, 1399], 2800, 0).shortest_delay(1500) == 2000
+  expect on_link([1401, 1399], 2800, 250).shortest_delay(1500) == 2250
+}
+
+test "on a link, jitter comes off both ends of the time between two frames" {
+  expect on_link([1400, 1400], 1400, 250).shortest_delay(3000) == 750
+  expect on_link([1400, 1400], 1400, 251).shortest_delay(3000) fails Refusal { frame: 1 }
+}
+
+test "the largest numbers don't overflow on a link" {
+  viewing = on_link(List.filled(max_frames, max_frame_size), max_buffer, 0)
+  expect viewing.shortest_delay(max_speed) == 108
+  expect viewing.shortest_delay(100) fails Refusal { frame: 100 }
+  expect on_link(List.filled(100, max_frame_size), max_buffer, 60_000).shortest_delay(100)
+    == 10 * (max_buffer + 100 * 714_286) + 60_000 - 99_000
+}
+
+test "on a link, the delay and the refusal agree with a simulated phone" (case: LinkCase) {
+  (model, link) = (case.model(), case.link())
+  delay = model.viewing().shortest_delay(link) catch refusal {
+    expect model.first_late_frame(link, max_delay) == refusal.frame
+    return
+  }
+
+  expect model.first_late_frame(link, delay) is none
+  expect delay == 0 or model.first_late_frame(link, delay - 1) is not none
 }
