@@ -2,7 +2,6 @@
 part proofs/plan
 
 import ./curve { Curve, Point, Time, is_reachable }
-import ./film { Offset }
 import ./funnel { Funnel, Side, is_in_order, is_on, is_taut, keeps_to_rate }
 import ./viewing { Delay, Rate, Refusal, Speed, Viewing }
 
@@ -29,15 +28,15 @@ pub type Plan {
 pub spec fn is_safe_throughout(viewing: Viewing, delay: Delay, curve: Curve) -> Bool {
   curve.offset_at(0) == viewing.have
     and every frame in viewing.first_frame..viewing.film.frame_count() {
-      is_safe(viewing, frame, curve, viewing.time_of(frame) + delay)
+      is_safe(viewing, frame, curve, delay)
     }
 }
 
-// Whether the frame can play at this time. A byte takes up room as soon as it begins to arrive.
-pub spec fn is_safe(viewing: Viewing, frame: Int, curve: Curve, time: Time) -> Bool {
-  curve.offset_at(time) >= viewing.film.end_of(frame)
-    and curve.begun_at(time) <= viewing.film.size()
-    and curve.begun_at(time) - viewing.film.start_of(frame) <= viewing.buffer
+// Whether the frame can play on time. A byte takes up room as soon as it begins to arrive.
+pub spec fn is_safe(viewing: Viewing, frame: Int, curve: Curve, delay: Delay) -> Bool {
+  viewing.first_frame <= frame < viewing.film.frame_count()
+    and curve.offset_at(max(delay + viewing.due_at(frame), 0)) >= viewing.floor(frame)
+    and curve.begun_at(delay + viewing.freed_at(frame)) <= viewing.ceiling(frame)
 }
 
 pub spec fn is_steadiest(viewing: Viewing, delay: Delay, corners: [Point]) -> Bool {
@@ -45,29 +44,27 @@ pub spec fn is_steadiest(viewing: Viewing, delay: Delay, corners: [Point]) -> Bo
     and is_taut(:ceiling, bounds(viewing, delay, :ceiling), corners)
 }
 
-// One side of each frame's gate. A frame that plays at time 0 has no gate.
+// Each frame's floor or ceiling, at the time when it applies.
 pub spec fn bounds(viewing: Viewing, delay: Delay, side: Side) -> [Point] {
-  range_list(first_gate(viewing, delay), viewing.film.frame_count())
+  range_list(viewing.first_frame, viewing.film.frame_count())
     .map(frame => bound(viewing, delay, side, frame))
 }
 
-spec fn first_gate(viewing: Viewing, delay: Delay) -> Int {
-  if delay == 0 { viewing.first_frame + 1 } else { viewing.first_frame }
-}
-
 spec fn bound(viewing: Viewing, delay: Delay, side: Side, frame: Int) -> Point {
-  Viewing { film, buffer, first_frame, .. } = viewing
-  if frame < first_frame or frame >= film.frame_count() { return Point { time: 0, offset: 0 } }
-  offset = match side {
-    :floor => film.end_of(frame)
-    :ceiling => min(film.start_of(frame) + buffer, film.size())
+  if frame < viewing.first_frame or frame >= viewing.film.frame_count() {
+    return Point { time: 0, offset: 0 }
   }
 
-  Point { time: viewing.time_of(frame) + delay, offset }
+  match side {
+    :floor => Point { time: max(delay + viewing.due_at(frame), 0), offset: viewing.floor(frame) }
+    :ceiling => Point { time: delay + viewing.freed_at(frame), offset: viewing.ceiling(frame) }
+  }
 }
 
 // The plan starts after the shortest delay, or after `wanted_delay` if that's longer.
 pub fn Plan.new(viewing: Viewing, speed: Speed, wanted_delay: Delay) -> Plan fails Refusal {
+  require speed >= viewing.transport.min_speed()
+
   // The curve always passes its check.
   claim never panics
   claim terminates
@@ -107,36 +104,51 @@ pub fn Plan.play_time(self, frame: Int) -> Time {
   @viewing.time_of(frame) + @delay
 }
 
-// Each frame is a gate: the curve has to pass above the frame's end, and below a full buffer.
+// The curve has to pass above each frame's floor when that's due, and below its ceiling until its
+// room is freed. The funnel takes those points in order of time.
 fn taut_corners(viewing: Viewing, delay: Delay) -> List<Point> {
-  proved require has_open_gates(viewing, delay)
   claim never panics
   claim is_taut_string(viewing, delay, result)
 
-  Viewing { film, buffer, first_frame, have, .. } = viewing
-  var funnel = Funnel(Point { time: 0, offset: have })
-  for frame in first_frame..film.frame_count() {
-    invariant funnel.start() == Point { time: 0, offset: have }
-    invariant has_gates_before(viewing, delay, funnel, frame)
+  var funnel = Funnel(Point { time: 0, offset: viewing.have }), full = viewing.first_frame
+  for frame in viewing.first_frame..end_frame(viewing) {
+    due = delay + viewing.due_at(frame)
+    if due <= 0 { continue }  // The delay is only this short if the phone has the frame already.
+    while full <= frame and delay + viewing.freed_at(full) <= due {
+      freed = delay + viewing.freed_at(full)
+      if freed > 0 {
+        funnel.pass_below(Point { time: freed, offset: viewing.ceiling(full) })
+      }
 
-    time = viewing.time_of(frame) + delay
-    if time == 0 { continue }  // There's only no delay if the phone has this frame already.
-    funnel.pass_below(Point { time, offset: min(film.start_of(frame) + buffer, film.size()) })
-    funnel.pass_above(Point { time, offset: film.end_of(frame) })
+      full += 1
+    }
+
+    funnel.pass_above(Point { time: due, offset: viewing.floor(frame) })
   }
 
   funnel.finish()
 }
 
+// The curve ends when the frame before this one is due. With `speed=` that's the last frame, and
+// with `link=` it's the first that needs the last piece.
+fn end_frame(viewing: Viewing) -> Int {
+  var end = viewing.film.frame_count()
+  if viewing.transport is :bytes { return end }
+  total = viewing.position_of(viewing.film.size())
+  if total == viewing.have { return viewing.first_frame }
+  while end - 1 > viewing.first_frame and viewing.floor(end - 2) == total { end -= 1 }
+  end
+}
+
 fn is_safe_curve(viewing: Viewing, delay: Delay, curve: Curve) -> Bool {
   claim result == is_safe_throughout(viewing, delay, curve)
 
-  Viewing { film, buffer, first_frame, have, .. } = viewing
-  for frame in first_frame..film.frame_count() {
-    time = viewing.time_of(frame) + delay
-    full = min(film.start_of(frame) + buffer, film.size())
-    if not curve.is_between(time, film.end_of(frame), full) { return false }
+  for frame in viewing.first_frame..viewing.film.frame_count() {
+    (due, freed) = (max(delay + viewing.due_at(frame), 0), delay + viewing.freed_at(frame))
+    (floor, ceiling) = (viewing.floor(frame), viewing.ceiling(frame))
+    if not curve.is_between(due, floor, ceiling) { return false }
+    if freed > due and not curve.is_between(freed, floor, ceiling) { return false }
   }
 
-  curve.offset_at(0) == have
+  curve.offset_at(0) == viewing.have
 }

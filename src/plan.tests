@@ -1,5 +1,6 @@
 import random
-import ./film { Film, FrameSize }
+import ./film { Film, FrameSize, Offset }
+import ./link_model { LinkCase }
 import ./model { Case }
 import ./viewing { max_delay }
 
@@ -84,4 +85,55 @@ test "long films with key frames and uneven scenes always pass the plan's checks
   buffer = each(18_000, 60_000, 1_000_000)
   viewing = Viewing { film: Frozen.of(Film(24, sizes)), buffer, first_frame: 0, have: 0 }
   expect Plan(viewing, 500_000, each(0, 4000)).curve.corners.last()?.offset == sizes.sum()
+}
+
+test "on a link, the curve ends when the last piece is due, though more frames follow" {
+  film = Frozen.of(Film(1, [1400, 1, 1000, 0]))
+  viewing = Viewing { film, buffer: 5000, first_frame: 0, have: 0, transport: :pieces(100) }
+  expect Plan(viewing, 1500, 0).corners() == [(0, 0), (1000, 1500), (2000, 2601)]
+  expect Plan(Viewing { ..viewing, have: 2401 }, 1500, each(0, 5000)).corners() == [(0, 2401)]
+}
+
+test "the check holds a curve to both ends of the jitter" {
+  film = Frozen.of(Film(1, [1400, 1400]))
+  viewing = Viewing { film, buffer: 1400, first_frame: 0, have: 0, transport: :pieces(100) }
+  (crossed, resumed, is_right) = each((900, 1100, true), (901, 1100, false), (900, 1099, false))
+  corners = [(0, 0), (crossed, 1500), (resumed, 1500), (1900, 3000)]
+  curve = Curve.through(corners.map(((time, offset)) => Point { time, offset }))
+  expect is_safe_curve(viewing, 1000, curve else panic("it's a valid curve")) == is_right
+}
+
+test "on a link, no lower peak would do, and the curve only bends where a piece makes it" (
+  case: LinkCase,
+  wanted: ShortDelay,
+) {
+  model = case.model()
+  plan = Plan(model.viewing(), case.link(), wanted) catch _ { return }
+  (pieces, corners, delay) = (model.pieces(), plan.curve.corners, plan.delay)
+  expect model.first_late_frame(plan.peak_rate, delay) is none
+  expect corners[0] == Point { time: 0, offset: model.phone.have }
+  last = pieces.last() else {
+    expect plan.peak_rate == 0 and corners.size == 1
+    return
+  }
+
+  expect model.first_late_frame(plan.peak_rate - 1, delay) is not none
+  expect plan.curve.end().time == model.deadline(last, delay)
+  for i in 1..corners.size {
+    (from, corner) = (corners[i - 1], corners[i])
+    offset = plan.viewing.offset_at(corner.offset)
+    sent = pieces.filter(piece => piece.end <= offset)
+    expect offset == (sent.last()?.end else model.phone.have)
+    expect corner.offset == model.phone.have + sent.sum(piece => piece.cost())
+
+    next = corners.get(i + 1) else {
+      expect sent == pieces
+      break
+    }
+
+    speeds_up = (next.offset - corner.offset) * (corner.time - from.time)
+      - (corner.offset - from.offset) * (next.time - corner.time)
+    expect (speeds_up > 0 and corner.time == model.room_time(pieces[sent.size], delay))
+      or (speeds_up < 0 and corner.time == model.deadline(pieces[sent.size - 1], delay))
+  }
 }

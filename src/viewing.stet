@@ -6,7 +6,7 @@ part proofs/viewing
 
 import ./curve { Position }
 import ./film { Film, Offset }
-import ./transport { Transport, overhead_between, piece_size }
+import ./transport { Transport, overhead_between, piece_overhead, piece_size }
 
 pub const max_speed = 100_000_000
 pub const max_buffer = 1_000_000_000
@@ -52,6 +52,13 @@ pub fn Viewing.position_of(self, offset: Offset) -> Position {
     :bytes => offset
     :pieces(_) => offset + overhead_between(@have, offset)
   }
+}
+
+// The reverse of `position_of`.
+pub fn Viewing.offset_at(self, position: Position) -> Offset {
+  if @transport is :bytes or position <= @have { return position }
+  from_film_start = position + piece_overhead * (@have / piece_size)
+  from_film_start - piece_overhead * from_film_start.ceil_div(piece_size + piece_overhead)
 }
 
 // The position that has to be reached before a frame can play.

@@ -9,15 +9,6 @@ spec fn has_open_gates(viewing: Viewing, delay: Delay) -> Bool {
     }
 }
 
-spec fn has_gates_before(viewing: Viewing, delay: Delay, funnel: Funnel, end: Int) -> Bool {
-  count = max(end - first_gate(viewing, delay), 0)
-  end <= viewing.film.frame_count()
-    and funnel.lows == bounds(viewing, delay, :floor)[..count]
-    and funnel.highs == bounds(viewing, delay, :ceiling)[..count]
-    and funnel.end()
-      == if count == 0 { funnel.start() } else { bound(viewing, delay, :floor, end - 1) }
-}
-
 // Whether the string is taut, from what the phone has to the end of the film as the last frame
 // plays.
 spec fn is_taut_string(viewing: Viewing, delay: Delay, corners: [Point]) -> Bool {
@@ -48,7 +39,7 @@ proof fn taut_string_goes_forward(viewing: Viewing, delay: Delay, corners: [Poin
         if low.time < high.time { low.offset <= high.offset }
       }
     } by {
-      frames_are_in_order(viewing, first_gate(viewing, delay) + i, first_gate(viewing, delay) + j)
+      frames_are_in_order(viewing, viewing.first_frame + i, viewing.first_frame + j)
     }
 
     keeps_to_rate(:floor, lows, highs, corners, 0, 1)
@@ -68,13 +59,7 @@ proof fn taut_curve_is_within_rate(viewing: Viewing, delay: Delay, curve: Curve,
         if high.time < low.time { is_reachable(high, low, rate) }
       }
     } by {
-      gate_is_reachable(
-        viewing,
-        delay,
-        rate,
-        first_gate(viewing, delay) + i,
-        first_gate(viewing, delay) + j,
-      )
+      gate_is_reachable(viewing, delay, rate, viewing.first_frame + i, viewing.first_frame + j)
     }
 
     prove every low in lows { is_reachable(corners[0], low, rate) }
@@ -104,23 +89,13 @@ proof fn taut_curve_is_safe(viewing: Viewing, delay: Delay, curve: Curve, speed:
 
   longer_delay_keeps_up(viewing, speed, delay, delay)
   prove every frame in viewing.first_frame..viewing.film.frame_count() {
-    is_safe(viewing, frame, curve, viewing.time_of(frame) + delay)
+    is_safe(viewing, frame, curve, delay)
   } by {
-    if frame >= first_gate(viewing, delay) {
+    if frame >= viewing.first_frame {
       frames_are_in_order(viewing, viewing.first_frame, frame)
       frames_are_in_order(viewing, viewing.film.frame_count() - 1, frame)
-      passes_bound(
-        curve,
-        :floor,
-        bounds(viewing, delay, :floor),
-        frame - first_gate(viewing, delay),
-      )
-      passes_bound(
-        curve,
-        :ceiling,
-        bounds(viewing, delay, :ceiling),
-        frame - first_gate(viewing, delay),
-      )
+      passes_bound(curve, :floor, bounds(viewing, delay, :floor), frame - viewing.first_frame)
+      passes_bound(curve, :ceiling, bounds(viewing, delay, :ceiling), frame - viewing.first_frame)
     }
   }
 }
