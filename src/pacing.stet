@@ -1,11 +1,12 @@
 // Cuts a plan into pieces, and says when to send each.
 //
 // A piece leaves when the curve reaches its first byte, so on a connection that's as fast as the
-// curve, each of its bytes has arrived when the curve passes it. It ends with the byte that the
-// curve has begun as the next frame plays, so it also fits in the buffer if it arrives at once.
+// curve, each of its bytes has arrived when the curve passes it. With `speed=`, it ends with the
+// byte that the curve has begun as the next frame plays, so it also fits in the buffer if it
+// arrives at once. With `link=` its ends are fixed, and the curve waits until there's room for it.
 part proofs/pacing
 
-import ./curve { Time }
+import ./curve { Position, Time }
 import ./film { Offset }
 import ./plan { Plan }
 
@@ -19,29 +20,39 @@ pub fn Piece.end(self) -> Int { @offset + @size }
 pub fn piece_at(plan: Plan, offset: Offset) -> Piece? {
   require plan.viewing.have <= offset <= plan.viewing.film.size()
   spec film = plan.viewing.film
+  spec jitter = plan.viewing.transport.jitter()
   claim never panics
   claim terminates
   claim (result is none) == (offset == film.size())
   claim if result is some(piece) { piece.offset == offset and piece.end() <= film.size() }
+  claim if result is some(piece) and plan.viewing.transport is :pieces(_) {
+    piece.end() == min(offset - offset % 1400 + 1400, film.size())
+  }
 
   // It leaves in the millisecond in which the curve begins its first byte.
   claim if result is some(piece) {
     piece.send_at < plan.curve.end().time
-      and plan.curve.begun_at(piece.send_at) <= offset < plan.curve.begun_at(piece.send_at + 1)
+      and plan.curve.begun_at(piece.send_at) <= plan.viewing.position_of(offset)
+      and plan.viewing.position_of(offset) < plan.curve.begun_at(piece.send_at + 1)
   }
 
-  // It leaves before any frame that needs it plays, and fits beside those that are yet to play.
+  // It leaves before any frame that needs it plays, and fits beside those that are yet to play,
+  // even on a phone whose clock is a jitter late.
   claim if result is some(piece) {
     every frame in plan.viewing.first_frame..film.frame_count() {
-      (film.end_of(frame) <= offset or piece.send_at < plan.play_time(frame))
-        and (plan.play_time(frame) <= piece.send_at
+      (film.end_of(frame) <= offset or piece.send_at < plan.play_time(frame) - jitter)
+        and (plan.play_time(frame) + jitter <= piece.send_at
           or piece.end() - film.start_of(frame) <= plan.viewing.buffer)
     }
   }
 
   if offset == plan.viewing.film.size() { return none }
   proof curve.never_goes_back(plan.curve, 0, plan.play_time(film.frame_count() - 1))
-  send_at = plan.curve.time_of(offset)
+  send_at = plan.curve.time_of(plan.viewing.position_of(offset))
+  if plan.viewing.transport is :pieces(_) {
+    return Piece { offset, size: plan.viewing.piece_end(offset) - offset, send_at }
+  }
+
   next_frame = first_frame_past(plan, offset)
   prove every frame in plan.viewing.first_frame..film.frame_count() {
     (plan.play_time(frame) > send_at) == (frame >= next_frame)
@@ -61,7 +72,8 @@ pub proof fn pieces_keep_to_the_peak(plan: Plan, from: Offset, to: Offset) {
   claim piece_at(plan, from) is some(first)
     and piece_at(plan, to) is some(second)
     and first.send_at <= second.send_at
-    and 1000 * (to - from) <= plan.peak_rate * (second.send_at + 1 - first.send_at)
+    and 1000 * (plan.viewing.position_of(to) - plan.viewing.position_of(from))
+      <= plan.peak_rate * (second.send_at + 1 - first.send_at)
 
   if piece_at(plan, from) is some(first) and piece_at(plan, to) is some(second) {
     if first.send_at > second.send_at {
@@ -110,7 +122,7 @@ pub proof fn frames_arrive_in_time(plan: Plan, pieces: [Piece], rate: Int, i: In
 
 // Finds the first frame that plays after the curve has gone past this offset.
 fn first_frame_past(plan: Plan, offset: Offset) -> Int {
-  require offset < plan.viewing.film.size()
+  require offset < plan.viewing.film.size(), plan.viewing.transport is :bytes
   claim plan.viewing.first_frame <= result < plan.viewing.film.frame_count()
   claim planned_by(plan, result) > offset
   claim result == plan.viewing.first_frame or planned_by(plan, result - 1) <= offset
@@ -131,7 +143,7 @@ fn first_frame_past(plan: Plan, offset: Offset) -> Int {
   low
 }
 
-fn planned_by(plan: Plan, frame: Int) -> Offset {
+fn planned_by(plan: Plan, frame: Int) -> Position {
   require plan.viewing.first_frame <= frame < plan.viewing.film.frame_count()
   claim never panics
 

@@ -1,4 +1,5 @@
 import ./film { Film }
+import ./link_model { LinkCase, Span }
 import ./model { Case, Model }
 import ./viewing { Viewing }
 
@@ -88,4 +89,39 @@ test "a steady film fills all the room that's kept for jitter" {
   // `playing` comes a second late, and the phone waits another.
   arrived = all_pieces(plan).filter(piece => piece.send_at < 2000 + plan.delay)
   expect arrived.sum(piece => piece.size) == 640 + spare_seconds * 16_000
+}
+
+test "on a link, pieces end at multiples of 1,400 bytes, wherever frames end" {
+  film = Frozen.of(Film(2, [1000, 1000, 1000]))
+  viewing = Viewing { film, buffer: 3000, first_frame: 0, have: 0, transport: :pieces(0) }
+  expect all_pieces(Plan(viewing, 1500, 0)).map(piece => (piece.send_at, piece.offset, piece.size))
+    == [(0, 0, 1400), (1000, 1400, 1400), (2000, 2800, 200)]
+}
+
+type ShortDelay = Int where 0 <= it <= 3000
+
+test "on a link, a phone neither overflows nor runs dry, however the jitter falls" (
+  case: LinkCase,
+  wanted: ShortDelay,
+) {
+  model = case.model()
+  plan = Plan(model.viewing(), case.link(), wanted) catch _ { return }
+  (phone, pieces) = (model.phone, all_pieces(plan))
+  expect pieces.map(piece => Span { start: piece.offset, end: piece.end() }) == model.pieces()
+
+  for frame in phone.frame..phone.sizes.size {
+    // The most is held if `playing` is held up, and the pieces come at once.
+    plays_at = plan.delay + phone.time_of(frame)
+    sent = pieces.filter(piece => piece.send_at < plays_at + model.jitter)
+    expect phone.have + sent.sum(piece => piece.size) - phone.start_of(frame) <= phone.buffer
+
+    // The least has come if `playing` isn't held up, and every piece is, on a link of the peak.
+    var crossed = 0, arrived = phone.have
+    for piece in pieces {
+      crossed = max(crossed, plan.peak_rate * piece.send_at) + 1000 * (piece.size + 100)
+      if crossed <= plan.peak_rate * (plays_at - model.jitter) { arrived = piece.end() }
+    }
+
+    expect arrived >= phone.start_of(frame + 1)
+  }
 }
