@@ -260,6 +260,9 @@ pub spec fn Viewing.keeps_up_between(self, rate: Int, full: Int, frame: Int) -> 
     or 1000 * (@floor(frame) - @ceiling(full)) <= rate * (@due_at(frame) - @freed_at(full))
 }
 
+// Whether the film would play after some delay.
+pub fn Viewing.fits(self, speed: Speed) -> Bool { @need_at(speed) is :head_start(_) }
+
 pub fn Viewing.is_too_slow(self, rate: Rate, delay: Delay) -> Bool {
   claim if result {
     every schedule: List<Int> { not @plays(schedule, rate, delay, @film.frame_count()) }
