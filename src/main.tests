@@ -313,6 +313,11 @@ test "a line that isn't a command closes the connection" {
     "plan chase speed=2000 buffer=lots",
     "plan chase speed=2000 buffer=8000 speed=3000",
     "plan chase speed=2000 buffer=8000 color=1",
+    "plan chase buffer=8000",
+    "plan chase jitter=0 buffer=8000",
+    "plan chase link=3000 speed=3000 buffer=5600",
+    "plan chase speed=3000 jitter=0 buffer=5600",
+    "play chase link=3000 jitter=1 jitter=1 buffer=5600",
   )
   with_server(() => {
     reply = write_bytes("phone", "{line}\nfilms\n", 1s)

@@ -4,6 +4,8 @@ import ./catalog { Catalog }
 import ./curve { Point }
 import ./film { Film, Offset }
 import ./plan { Plan }
+import ./remedy { Remedy }
+import ./transport { Jitter, Transport, max_jitter, min_link }
 import ./viewing { Buffer, Delay, Refusal, Speed, Viewing, max_buffer, max_delay, max_speed }
 
 pub const max_line_size = 256
@@ -12,10 +14,13 @@ const sizes_per_reply = 1000
 pub type Command = films | sizes(name: Text, frame: Int) | plan(Request) | play(Request) | pause
 
 // What a viewer asked for, before its numbers have been checked.
-pub data Request { name: Text, speed: Int, buffer: Int, delay: Int, frame: Int, have: Int? }
+pub data Request { name: Text, capacity: Capacity, buffer: Int, delay: Int, frame: Int, have: Int? }
+
+pub type Capacity = speed(Int) | link(speed: Int, jitter: Int)
 
 // A request that has been checked.
 pub data Order { viewing: Viewing, speed: Speed, delay: Delay }
+  where speed >= viewing.transport.min_speed()
 
 // Why a command that was understood can't be carried out. The connection stays open.
 pub type Problem = unknown_film | out_of_range(field: Text, low: Int, high: Int)
@@ -36,10 +41,16 @@ pub fn parse_command(line: [u8]) -> Command? {
 }
 
 fn parse_request(name: Str, words: [Str]) -> Request? {
-  fields = try parse_fields(words, ["speed", "buffer", "delay", "frame", "have"])
+  fields = try parse_fields(words, ["speed", "link", "jitter", "buffer", "delay", "frame", "have"])
+  capacity: Capacity = match (fields.get("speed"), fields.get("link"), fields.get("jitter")) {
+    (some(speed), none, none) => :speed(speed)
+    (none, some(link), jitter) => :link(link, jitter else 0)
+    else => return none
+  }
+
   Request {
     name,
-    speed: try fields.get("speed"),
+    capacity,
     buffer: try fields.get("buffer"),
     delay: fields.get("delay") else 0,
     frame: fields.get("frame") else 0,
@@ -59,10 +70,20 @@ fn parse_fields(words: [Str], known_keys: [Str]) -> Map<Text, Int>? {
   fields
 }
 
+// The number in `speed=` or in `link=`.
+pub spec fn Request.speed(self) -> Int {
+  match @capacity {
+    :speed(speed) | :link(speed, _) => speed
+  }
+}
+
 // Whether the phone could be at this place in the film, and each number is in its range.
 pub spec fn Request.is_valid(self, films: Catalog) -> Bool {
   films.get(@name) is some(film)
-    and 1 <= @speed <= max_speed
+    and match @capacity {
+      :speed(speed) => 1 <= speed <= max_speed
+      :link(link, jitter) => min_link <= link <= max_speed and 0 <= jitter <= max_jitter
+    }
     and 1 <= @buffer <= max_buffer
     and 0 <= @delay <= max_delay
     and 0 <= @frame < film.frame_count()
@@ -71,10 +92,14 @@ pub spec fn Request.is_valid(self, films: Catalog) -> Bool {
     }
 }
 
-// Whether this is the film, the buffer and the place that the viewer named.
+// Whether this is the film, the transport, the buffer and the place that the viewer named.
 pub spec fn Request.names(self, films: Catalog, viewing: Viewing) -> Bool {
   films.get(@name) is some(film)
     and identical(viewing.film, film)
+    and match @capacity {
+      :speed(_) => viewing.transport is :bytes
+      :link(_, jitter) => viewing.transport is :pieces(allowed) and allowed == jitter
+    }
     and viewing.buffer == @buffer
     and viewing.first_frame == @frame
     and viewing.have == (@have else film.start_of(@frame))
@@ -83,20 +108,20 @@ pub spec fn Request.names(self, films: Catalog, viewing: Viewing) -> Bool {
 // Whether the plan follows every field of the request.
 pub spec fn Request.is_met_by(self, films: Catalog, plan: Plan) -> Bool {
   @names(films, plan.viewing)
-    and plan.viewing.shortest_delay(@speed) returns shortest
+    and plan.viewing.shortest_delay(@speed()) returns shortest
     and plan.shortest_delay == shortest
     and plan.delay == max(shortest, @delay)
-    and plan.peak_rate <= @speed
+    and plan.peak_rate <= @speed()
 }
 
 pub fn Request.check(self, films: Catalog) -> Order fails Problem {
   claim succeeds == @is_valid(films)
   claim if succeeds {
-    @names(films, result.viewing) and result.speed == @speed and result.delay == @delay
+    @names(films, result.viewing) and result.speed == @speed() and result.delay == @delay
   }
 
   film = films.get(@name) else fail :unknown_film
-  speed = Speed.of(@speed) else fail :out_of_range("speed", 1, max_speed)
+  (speed, transport) = check_capacity(@capacity)
   buffer = Buffer.of(@buffer) else fail :out_of_range("buffer", 1, max_buffer)
   delay = Delay.of(@delay) else fail :out_of_range("delay", 0, max_delay)
   check_frame(film.value, @frame)
@@ -105,7 +130,17 @@ pub fn Request.check(self, films: Catalog) -> Order fails Problem {
   full = min(empty + buffer, film.size())
   have = @have else empty
   if not (empty <= have <= full) { fail :out_of_range("have", empty, full) }
-  Order { viewing: Viewing { film, buffer, first_frame: @frame, have }, speed, delay }
+  Order { viewing: Viewing { film, buffer, first_frame: @frame, have, transport }, speed, delay }
+}
+
+fn check_capacity(capacity: Capacity) -> (Speed, Transport) fails Problem {
+  match capacity {
+    :speed(speed) => (Speed.of(speed) else fail :out_of_range("speed", 1, max_speed), :bytes)
+    :link(link, jitter) => {
+      if not (min_link <= link <= max_speed) { fail :out_of_range("link", min_link, max_speed) }
+      (link, :pieces(Jitter.of(jitter) else fail :out_of_range("jitter", 0, max_jitter)))
+    }
+  }
 }
 
 fn check_frame(film: Film, frame: Int) fails Problem {
@@ -145,8 +180,8 @@ fn summary(plan: Plan) -> Text {
   "shortest={plan.shortest_delay} delay={plan.delay} peak={plan.peak_rate}"
 }
 
-pub fn point_lines(points: [Point]) -> Text {
-  points.map(point => "point {point.time} {point.offset}\n").join("")
+pub fn point_lines(viewing: Viewing, points: [Point]) -> Text {
+  points.map(point => "point {point.time} {viewing.offset_at(point.offset)}\n").join("")
 }
 
 pub fn piece_message(offset: Offset, bytes: [u8]) -> List<u8> {
@@ -161,10 +196,16 @@ pub fn paused_line(sent: Offset?) -> Text {
 
 pub fn stalled_line(sent: Offset) -> Text { "stalled sent={sent}\n" }
 
-pub fn refusal_line(viewing: Viewing, refusal: Refusal) -> Text {
+pub fn refusal_line(viewing: Viewing, refusal: Refusal, remedy: Remedy?) -> Text {
   is_too_large = viewing.film.size_of(refusal.frame) > viewing.buffer
   reason = if is_too_large { "frame-too-large" } else { "too-slow" }
-  "refused frame={refusal.frame} reason={reason}\n"
+  line = "refused frame={refusal.frame} reason={reason}"
+  needs = remedy else return "{line}\n"
+  "{line} needs-link={number_or_none(needs.link)} needs-buffer={number_or_none(needs.buffer)}\n"
+}
+
+fn number_or_none(number: Int?) -> Text {
+  if number is some(n) { "{n}" } else { "none" }
 }
 
 pub fn problem_line(problem: Problem) -> Text {

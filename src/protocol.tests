@@ -11,14 +11,19 @@ test "sizes come a thousand at a time" {
 }
 
 test "any numbers in a request are either planned or turned down" (
-  speed: Int,
+  capacity: Capacity,
   buffer: Int,
   delay: Int,
   frame: Int,
   have: Int,
 ) {
-  fields = "speed={speed} buffer={buffer} delay={delay} frame={frame} have={have}"
-  request = Request { name: "count", speed, buffer, delay, frame, have }
+  (speed, named) = match capacity {
+    :speed(rate) => (rate, "speed={rate}")
+    :link(rate, jitter) => (rate, "link={rate} jitter={jitter}")
+  }
+
+  fields = "{named} buffer={buffer} delay={delay} frame={frame} have={have}"
+  request = Request { name: "count", capacity, buffer, delay, frame, have }
   expect parse_command("play count {fields}") == :play(request)
   expect parse_command("plan count {fields}") == :plan(request)
 

@@ -138,3 +138,23 @@ test "a shutdown doesn't wait for a backlog" {
     expect wire.next(1s) == :line("bye shutting-down")
   })
 }
+
+test "a link's pieces each leave in the millisecond in which the curve begins them" {
+  with_film(Frozen.of(Film(1, [1400, 1400, 4200, 1400])), 5000, () => {
+    var wire = Wire()
+    wire.send("play film link=3000 jitter=250 buffer=5600 frame=2 have=3500")
+    expect wire.next(1s) == :line("playing shortest=1517 delay=1517 peak=3000 from=3500")
+    started = Clock.monotonic()
+    for (time, offset, size) in [
+      (0, 3500, 700),
+      (266, 4200, 1400),
+      (766, 5600, 1400),
+      (1267, 7000, 1400),
+    ] {
+      expect wire.next(1s) == :piece(offset, size)
+      expect Clock.monotonic() - started == 1ms * time
+    }
+
+    expect wire.next(1s) == :line("done sent=8400")
+  })
+}

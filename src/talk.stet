@@ -7,7 +7,8 @@ import ./catalog { Catalog }
 import ./film { max_frames }
 import ./footage { Footage }
 import ./plan { Plan }
-import ./protocol { Request, max_line_size }
+import ./protocol { Order, Request, max_line_size }
+import ./remedy { Remedy }
 import ./stream { Stream, wait_for_backlog }
 
 // At worst, a curve has a corner at every frame. Its lists take more room while they're growing.
@@ -67,7 +68,7 @@ fn send_plan(edit connection: listener.Connection, films: Catalog, request: Requ
   plan = plan_or_refuse(edit connection, films, request) else return
   connection.send(protocol.plan_line(plan))
   for points in plan.curve.corners.chunks(points_per_send) {
-    connection.send(protocol.point_lines(points))
+    connection.send(protocol.point_lines(plan.viewing, points))
   }
 }
 
@@ -88,8 +89,8 @@ fn plan_or_refuse(edit connection: listener.Connection, films: Catalog, request:
   }
 
   claim before protocol.problem_line(_) { not request.is_valid(films) }
-  claim before protocol.refusal_line(viewing, refusal) {
-    request.names(films, viewing) and viewing.shortest_delay(request.speed) fails refusal
+  claim before protocol.refusal_line(viewing, refusal, _) {
+    request.names(films, viewing) and viewing.shortest_delay(request.speed()) fails refusal
   }
 
   order = request.check(films) catch problem {
@@ -102,7 +103,7 @@ fn plan_or_refuse(edit connection: listener.Connection, films: Catalog, request:
 
   // A long film is planned on another thread, or it would hold up the other viewers.
   planned = cores.compute(() => Plan(order.viewing, order.speed, order.delay)) catch refusal {
-    connection.send(protocol.refusal_line(order.viewing, refusal))
+    connection.send(protocol.refusal_line(order.viewing, refusal, find_remedy(order)))
     return none
   }
 
@@ -110,7 +111,17 @@ fn plan_or_refuse(edit connection: listener.Connection, films: Catalog, request:
     identical(plan.viewing, order.viewing) and request.names(films, plan.viewing)
   }
 
-  planned else fail if tasks.is_canceled() { listener.EndReason.aborted } else { :full }
+  planned else fail why_not_computed()
+}
+
+// Only a viewer who named their link is told what they'd need.
+fn find_remedy(order: Order) -> Remedy? {
+  if order.viewing.transport is :bytes { return none }
+  cores.compute(() => Remedy(order.viewing, order.speed)) else fail why_not_computed()
+}
+
+fn why_not_computed() -> listener.EndReason {
+  if tasks.is_canceled() { :aborted } else { :full }
 }
 
 // The listener calls this whenever a connection ends, unless handle_connection returned normally.

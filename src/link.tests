@@ -1,0 +1,116 @@
+// These tests run the real main, for phones that name their link.
+import server/scenarios { write_bytes }
+import ./footage { Footage }
+import ./main
+import ./phone { Phone }
+
+with scenarios
+
+const lagos_chase: [u8] = embed "../films/lagos-chase.film"
+
+fn with_server(scenario: fn()) {
+  scenarios.run(
+    main.main,
+    settings: ["--listen", "127.0.0.1:8090", "--films", "films"],
+    files: [
+      ("films/a.film", "fps 1\n1400 1400 4200 1400\n"),
+      ("films/b.film", "fps 2\n1000 1000 1000\n"),
+      ("films/lagos-chase.film", lagos_chase.utf8_lossy()),
+    ],
+    scenario,
+  )
+}
+
+fn ask(line: Str) -> Text { write_bytes("phone", "{line}\n", 1s).bytes().utf8_lossy() }
+
+test "a link's plan gives its points as offsets in the film" {
+  (request, summary, points) = each(
+    ("a link=3000 buffer=5600", "shortest=500 delay=500 peak=3000", "0 0,2500 7000,3500 8400"),
+    (
+      "a link=3000 buffer=5600 jitter=250 delay=2000",
+      "shortest=750 delay=2000 peak=2000",
+      "0 0,3750 7000,4750 8400",
+    ),
+    (
+      "a link=3000 jitter=250 buffer=4200",
+      "shortest=750 delay=750 peak=3000",
+      "0 0,2500 7000,3000 7000,3500 8400",
+    ),
+    ("b link=1500 buffer=3000", "shortest=1500 delay=1500 peak=1500", "0 0,2000 2800,2500 3000"),
+    ("a link=3000 jitter=250 buffer=5600 frame=3 have=8400", "shortest=0 delay=0 peak=0", "0 8400"),
+    ("b link=100 buffer=3000 delay=99000", "shortest=32000 delay=99000 peak=33", "0 0,100000 3000"),
+  )
+  lines = points.split(',').map(point => "point {point}\n")
+  with_server(() => {
+    expect ask("plan {request}") == "plan {summary} points={lines.size}\n" + lines.join("")
+  })
+}
+
+test "the same film is planned as before with `speed=`" {
+  with_server(() => {
+    expect ask("plan a speed=3000 buffer=4200")
+      .starts_with("plan shortest=467 delay=467 peak=2998 points=4\n")
+  })
+}
+
+test "a link's refusal says what link or buffer would do" {
+  command = each("plan", "play")
+  (request, frame, reason, link, buffer) = each(
+    ("a link=1000 jitter=250 buffer=4200", 2, "too-slow", "3000", 7000),
+    ("a link=3000 jitter=500 buffer=4200", 2, "too-slow", "none", 5600),
+    ("a link=3000 buffer=4199", 2, "frame-too-large", "none", 4200),
+    ("b link=1500 buffer=2000", 1, "too-slow", "3000", 2800),
+    ("b link=1500 buffer=1000", 0, "too-slow", "none", 2800),
+    (
+      "lagos-chase link=12000 jitter=1000 buffer=262144 delay=5000",
+      643,
+      "too-slow",
+      "12639",
+      272878,
+    ),
+  )
+  with_server(() => {
+    expect ask("{command} {request}")
+      == "refused frame={frame} reason={reason} needs-link={link} needs-buffer={buffer}\n"
+  })
+}
+
+test "the link and then the jitter are checked where the speed is" {
+  (request, error) = each(
+    ("c link=99 jitter=60001 buffer=0", "unknown-film"),
+    ("a link=99 jitter=60001 buffer=0", "bad-link min=100 max=100000000"),
+    ("a link=100000001 buffer=5600", "bad-link min=100 max=100000000"),
+    ("a link=100 jitter=60001 buffer=0", "bad-jitter min=0 max=60000"),
+    ("a link=100 jitter=-1 buffer=0", "bad-jitter min=0 max=60000"),
+    ("a link=100000000 jitter=60000 buffer=0", "bad-buffer min=1 max=1000000000"),
+  )
+  with_server(() => { expect ask("plan {request}") == "error {error}\n" })
+}
+
+test "README.md's film is planned for a link with a second of jitter" {
+  with_server(() => {
+    expect ask("plan lagos-chase link=24000 jitter=1000 buffer=262144 delay=5000")
+      .starts_with("plan shortest=1063 delay=5000 peak=18626 ")
+  })
+}
+
+test "a link's pieces wait until there's room for them" {
+  with_server(() => {
+    var phone = Phone("phone")
+    phone.send("play a link=3000 jitter=250 buffer=4200\n", listen_for: 5s)
+    expect phone.lines == ["playing shortest=750 delay=750 peak=3000 from=0", "done sent=8400"]
+    expect phone.film == Footage("a").read(0, 8400)
+    expect phone.arrivals
+      == [(0, 1400), (500, 2800), (1000, 4200), (1500, 5600), (2000, 7000), (3000, 8400)]
+  })
+}
+
+test "a link carries on from the middle of a piece, with the same bytes" {
+  with_server(() => {
+    var phone = Phone { ..Phone("phone"), film: Footage("a").read(0, 3500) }
+    phone.send("play a link=3000 jitter=250 buffer=5600 frame=2 have=3500\n", listen_for: 5s)
+    expect phone.lines == ["playing shortest=1517 delay=1517 peak=3000 from=3500", "done sent=8400"]
+    expect phone.film == Footage("a").read(0, 8400)
+    expect phone.arrivals == [(0, 4200), (270, 5600), (770, 7000), (1270, 8400)]
+  })
+}
