@@ -1,6 +1,10 @@
 # Notes
 
 ## Open questions
+- **Is it all right that half as many viewers fit?** With jitter a curve can have two corners a
+  frame, so each viewer's allowance of memory has doubled. With a film of 1,000,000 frames, a 24 GB
+  machine now has under 400 places. Few films bend that often, so the old allowance could be kept,
+  but then a viewer who had a place might get `bye full` on asking for a plan.
 - **May `peak` be under 100 with `link=`?** It's taken to be the lowest whole speed that would do,
   even where `link=` can't name one that low. `needs-link=` is always in range.
 
@@ -39,4 +43,4 @@
 - A viewer who closes their sending side has left, and the film stops.
 - The system's buffers can hide a short outage from the server, so a phone that runs dry asks for a
   new plan, and doesn't wait for `stalled`.
-- The longest film sets how many viewers fit, since each is allowed 16 bytes a frame for its plan.
+- The longest film sets how many viewers fit, since each is allowed 32 bytes a frame for its plan.

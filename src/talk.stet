@@ -10,10 +10,13 @@ import ./plan { Plan }
 import ./protocol { Order, Request, max_line_size }
 import ./remedy { Remedy }
 import ./stream { Stream, wait_for_backlog }
+import ./viewing { Viewing }
 
-// At worst, a curve has a corner at every frame. Its lists take more room while they're growing.
-const plan_bytes_per_frame = 16
-const planning_bytes_per_frame = 96
+// At worst, a curve has a corner at every frame, or with jitter one on each side of it. Its lists
+// take more room while they're growing.
+const max_corners_per_frame = 2
+const plan_bytes_per_corner = 16
+const planning_bytes_per_corner = 96
 const base_memory = 64 << 10
 const points_per_send = 500
 
@@ -22,10 +25,11 @@ pub fn options(films: Catalog) -> listener.Options {
   listener.Options {
     shutdown_timeout: 4s,
     files_per_connection: 0,
-    memory_per_connection: base_memory + plan_bytes_per_frame * most_frames,
+    memory_per_connection: base_memory
+      + plan_bytes_per_corner * max_corners_per_frame * most_frames,
     limits: tasks.Limits {
       cpu: :per_slice(10s),
-      memory: (16 << 20) + planning_bytes_per_frame * max_frames,
+      memory: (16 << 20) + planning_bytes_per_corner * max_corners_per_frame * max_frames,
     },
   }
 }
@@ -99,7 +103,7 @@ fn plan_or_refuse(edit connection: listener.Connection, films: Catalog, request:
   }
 
   connection.flush()
-  connection.reserve_memory(planning_bytes_per_frame * order.viewing.film.frame_count())
+  connection.reserve_memory(planning_bytes_per_corner * most_corners(order.viewing))
 
   // A long film is planned on another thread, or it would hold up the other viewers.
   planned = cores.compute(() => Plan(order.viewing, order.speed, order.delay)) catch refusal {
@@ -112,6 +116,11 @@ fn plan_or_refuse(edit connection: listener.Connection, films: Catalog, request:
   }
 
   planned else fail why_not_computed()
+}
+
+fn most_corners(viewing: Viewing) -> Int {
+  viewing.film.frame_count()
+    * if viewing.transport.jitter() > 0 { max_corners_per_frame } else { 1 }
 }
 
 // Only a viewer who named their link is told what they'd need.

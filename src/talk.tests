@@ -89,9 +89,9 @@ test "a film with action scenes carries on after each kind of interruption" {
   expect watch(model, stints) == 12
 }
 
-test "each viewer is allowed 16 bytes for each frame of the longest film" {
+test "each viewer is allowed 32 bytes for each frame of the longest film" {
   (short, long) = (Frozen.of(Film(25, [1])), Frozen.of(Film(25, List.filled(1001, 1))))
   few: Catalog = Map.of_pairs([("short", short)])
   more: Catalog = Map.of_pairs([("short", short), ("long", long), ("other", short)])
-  expect options(more).memory_per_connection - options(few).memory_per_connection == 16_000
+  expect options(more).memory_per_connection - options(few).memory_per_connection == 32_000
 }

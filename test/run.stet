@@ -26,12 +26,13 @@ fn main() {
     else panic("the server didn't start")
   if Exec.stream(server, :output)?.next() is none { panic("the server didn't start") }
 
-  _ = tasks.map_index(viewer_count + 2, i => {
+  _ = tasks.map_index(viewer_count + 3, i => {
     socket = net.connect("127.0.0.1", port)
     var connection = listener.wrap_outgoing(socket.id(), 60s)
     match i {
       0 => try_largest_films(edit connection)
       1 => watch_behind_backlog(edit connection)
+      2 => try_largest_links(edit connection)
       else => watch_short_film(edit connection)
     }
   })
@@ -42,6 +43,7 @@ fn main() {
 fn save_films() {
   io.make_folders("films")
   io.save("films/largest.film", "fps 1\n" + "10000000\n".repeat(most_frames))
+  io.save("films/steps.film", "fps 1\n" + "1400\n".repeat(most_frames))
   io.save("films/short.film", "fps 25\n" + "{short_frame_size}\n".repeat(50))
 
   // Each frame is smaller than the last, so the curve has a corner at every one.
@@ -64,6 +66,33 @@ fn try_largest_films(edit connection: Connection) {
   expect_line(edit connection, "plan shortest=10 delay=10 peak=100000000 points=1000001")
   for _ in 0..most_frames { _ = read_line(edit connection) }
   expect_line(edit connection, "point 999999010 500000500000")
+}
+
+fn try_largest_links(edit connection: Connection) {
+  started = Clock.monotonic()
+  connection.send("plan largest link=100000000 buffer=1000000000\n")
+  expect_line(edit connection, "plan shortest=108 delay=108 peak=99208334 points=5")
+  for _ in 0..4 { _ = read_line(edit connection) }
+  expect_line(edit connection, "point 999999108 10000000000000")
+
+  connection.send("plan largest link=10000000 buffer=1000000000\n")
+  expect_line(
+    edit connection,
+    "refused frame=1485 reason=too-slow needs-link=10713226 needs-buffer=none",
+  )
+  if Clock.monotonic() - started > 10s { panic("the largest film took too long on a link") }
+
+  // Each piece has to wait for room, so the curve has two corners for each frame. One such plan is
+  // still being played while another is made.
+  fields = "steps link=3000 jitter=250 buffer=1400"
+  connection.send("play {fields} delay=1000000000\n")
+  expect_line(edit connection, "playing shortest=750 delay=1000000000 peak=3000 from=0")
+  _ = read_line(edit connection)
+  _ = connection.read_exact(1400)
+  connection.send("plan {fields}\n")
+  expect_line(edit connection, "plan shortest=750 delay=750 peak=3000 points=2000000")
+  for _ in 1..2 * most_frames { _ = read_line(edit connection) }
+  expect_line(edit connection, "point 999999500 1400000000")
 }
 
 // The film plays for two seconds. Each piece is one frame, and leaves as the one before it plays.
