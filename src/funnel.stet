@@ -105,7 +105,7 @@ pub fn Funnel.finish(take self) -> List<Point> {
 }
 
 // Extends one side's path to a point. `own` has that side's earlier bounds.
-fn extend(
+inline fn extend(
   edit corners: List<Point>,
   edit path: Deque<Point>,
   edit opposite: Deque<Point>,

@@ -143,12 +143,18 @@ fn end_frame(viewing: Viewing) -> Int {
 fn is_safe_curve(viewing: Viewing, delay: Delay, curve: Curve) -> Bool {
   claim result == is_safe_throughout(viewing, delay, curve)
 
+  jitter = viewing.transport.jitter()
+  curve.offset_at(0) == viewing.have
+    and passes_gates(viewing, delay - jitter, curve)
+    and (jitter == 0 or passes_gates(viewing, delay + jitter, curve))
+}
+
+// Whether the curve is between each frame's floor and its ceiling, if the first plays at `start`.
+fn passes_gates(viewing: Viewing, start: Int, curve: Curve) -> Bool {
   for frame in viewing.first_frame..viewing.film.frame_count() {
-    (due, freed) = (max(delay + viewing.due_at(frame), 0), delay + viewing.freed_at(frame))
-    (floor, ceiling) = (viewing.floor(frame), viewing.ceiling(frame))
-    if not curve.is_between(due, floor, ceiling) { return false }
-    if freed > due and not curve.is_between(freed, floor, ceiling) { return false }
+    time = max(start + viewing.time_of(frame), 0)
+    if not curve.is_between(time, viewing.floor(frame), viewing.ceiling(frame)) { return false }
   }
 
-  curve.offset_at(0) == viewing.have
+  true
 }

@@ -291,21 +291,22 @@ type Need = head_start(Int) | fails_at(Int)
 
 // Compares the film with a sender that starts as the first frame plays, and never stops. The head
 // start has to make up for that sender's largest shortfall. But a head start is lost where it would
-// overflow the buffer, so a frame fails if its shortfall is more than the least room at any
-// ceiling that's below its floor.
+// overflow the buffer, so a frame fails if its shortfall is more than the least room up to there.
 fn Viewing.need_at(self, rate: Rate) -> Need {
   claim is_need(self, rate, result)
 
   var head_start = 0, least_room = Int.max_value(), full = @first_frame
   for frame in @first_frame..@film.frame_count() {
-    floor = @floor(frame)
+    (floor, due) = (@floor(frame), @due_at(frame))
     if floor <= @have { continue }
-    while full <= frame and @ceiling(full) < floor {
+    while full <= frame and @freed_at(full) <= due {
       least_room = min(least_room, 1000 * (@ceiling(full) - @have) - rate * @freed_at(full))
       full += 1
     }
 
-    shortfall = 1000 * (floor - @have) - rate * @due_at(frame)
+    // With jitter, the room of the frames from `full` on is freed too late for this one.
+    if full <= frame and @ceiling(full) < floor { return :fails_at(frame) }
+    shortfall = 1000 * (floor - @have) - rate * due
     if shortfall > least_room { return :fails_at(frame) }
     head_start = max(head_start, shortfall)
   }
