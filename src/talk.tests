@@ -1,10 +1,11 @@
 import fake_net
 import random
 import ./film { Film }
+import ./link_model { LinkCase, LinkModel }
 import ./model { Case, Model }
 import ./player { Player, least }
-import ./viewing { max_delay }
-import ./wire { Arrived, Tally, with_film }
+import ./viewing { max_delay, max_speed }
+import ./wire { Arrived, Tally, Wire, with_film }
 
 with fake_net, Arrived = Tally {}
 
@@ -87,6 +88,77 @@ test "a film with action scenes carries on after each kind of interruption" {
 
   model = Model { fps: each(24, 240), sizes, buffer: 7000, frame: 0, have: 0 }
   expect watch(model, stints) == 12
+}
+
+// Asks for the film, and takes this many pieces. Each has to leave once there's room for it, and
+// cross the link in time. Returns how far the film has come.
+fn take_pieces(edit wire: Wire, model: LinkModel, link: Int, count: Int) -> Int {
+  Model { buffer, frame, have, .. } = model.phone
+  wire.send("play film link={link} jitter={model.jitter} buffer={buffer} frame={frame} have={have}")
+  delay = least(delay => model.first_late_frame(link, delay) is none)
+  peak = least(rate => model.first_late_frame(rate, delay) is none)
+  expect wire.next(11ms) == :line("playing shortest={delay} delay={delay} peak={peak} from={have}")
+
+  started = Clock.monotonic()
+  var crossed = 0, received = have
+  for piece in model.pieces().first_items(count) {
+    expect wire.next(forever) == :piece(piece.start, piece.end - piece.start)
+    now = (Clock.monotonic() - started).ms()
+    crossed = max(crossed, link * now) + 1000 * piece.cost()
+    expect now >= model.room_time(piece, delay) and crossed <= link * model.deadline(piece, delay)
+    received = piece.end
+  }
+
+  received
+}
+
+data LinkStint {
+  pieces: Int where 0 <= it <= 6,
+  dropped: Int where 0 <= it <= 2000,  // how much of what came isn't kept
+  frames: Int where 0 <= it <= 4,      // the most that are played
+  is_lost: Bool,                       // or else paused
+}
+
+type LinkStints = List<LinkStint> where it.size <= 4
+
+test "a phone on the slowest link that it's accepted for carries on from any byte" (
+  case: LinkCase,
+  stints: LinkStints,
+) {
+  var model = LinkCase { ..case, played: 0, held: (0, 0, 0) }.model()
+  if not model.accepts(max_speed) { return }
+  link = max(least(rate => model.accepts(rate)), 100)
+  with_film(model.viewing().film, 5000, () => {
+    var wire = Wire()
+    for stint in stints {
+      received = take_pieces(edit wire, model, link, stint.pieces)
+      if stint.is_lost { wire = Wire() } else { pause(edit wire) }
+
+      edit phone = model.phone
+      phone.have = max(received - stint.dropped, phone.start_of(phone.frame))
+      var played = 0
+      while phone.frame + 1 < phone.sizes.size
+          and phone.start_of(phone.frame + 1) <= phone.have
+          and (played < stint.frames or phone.have - phone.start_of(phone.frame) > phone.buffer) {
+        phone.frame += 1
+        played += 1
+      }
+    }
+
+    size = take_pieces(edit wire, model, link, model.pieces().size)
+    expect size == model.phone.sizes.sum() and wire.next(1ms) == :line("done sent={size}")
+  })
+}
+
+// Drops any pieces that were on their way.
+fn pause(edit wire: Wire) {
+  wire.send("pause")
+  loop {
+    message = wire.next(1ms) else panic("there's no reply")
+    if message is :line(line) and line.starts_with("paused") { break }
+  }
+
+  expect wire.next(10s) is none
 }
 
 test "each viewer is allowed 32 bytes for each frame of the longest film" {
