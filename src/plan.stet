@@ -3,7 +3,7 @@ part proofs/plan
 
 import ./curve { Curve, Point, Time, is_reachable }
 import ./funnel { Funnel, Side, is_in_order, is_on, is_taut, keeps_to_rate }
-import ./viewing { Delay, Rate, Refusal, Speed, Viewing }
+import ./viewing { Delay, Rate, Refusal, Speed, Viewing, frames_are_in_order }
 
 // The curve's time 0 is when sending starts, and the first frame plays `delay` after that.
 pub type Plan {

@@ -2,7 +2,7 @@
 //
 // Times are in milliseconds, and rates are in bytes a second. So a rate multiplied by a time is in
 // millibytes, or thousandths of a byte, and nothing has to be rounded.
-part proofs/viewing
+part proofs/viewing, proofs/bytes, proofs/pieces
 
 import ./curve { Position }
 import ./film { Film, Offset }
@@ -98,7 +98,11 @@ pub fn Viewing.freed_at(self, frame: Int) -> Int {
 pub spec fn Viewing.plays(self, schedule: [Int], rate: Int, delay: Int, end: Int) -> Bool {
   match @transport {
     :bytes => @plays_bytes(schedule, rate, delay, end)
-    :pieces(jitter) => @plays_pieces(schedule, rate, delay, jitter, end)
+    :pieces(jitter) => @film.size() <= schedule.size
+      and end <= @film.frame_count()
+      and every offset in @have..@film.size() {
+        if @starts_piece(offset) { @carries(schedule, rate, delay, jitter, end, offset) }
+      }
   }
 }
 
@@ -115,30 +119,26 @@ spec fn Viewing.plays_bytes(self, schedule: [Int], rate: Int, delay: Int, end: I
   }
 }
 
-// schedule[offset] is when the link starts to carry the piece at that offset. The time is
-// multiplied by the rate, so that it needn't be rounded.
-spec fn Viewing.plays_pieces(
+// Whether a piece crosses the link before the next one starts, a jitter before any frame that needs
+// it, and only once it has had room for a jitter. schedule[offset] is when the link starts to carry
+// the piece at that offset. The time is multiplied by the rate, so that it needn't be rounded.
+spec fn Viewing.carries(
   self,
   schedule: [Int],
   rate: Int,
   delay: Int,
   jitter: Int,
   end: Int,
+  offset: Int,
 ) -> Bool {
-  @film.size() <= schedule.size
-    and end <= @film.frame_count()
-    and every offset in @have..@film.size() {
-      if @starts_piece(offset) {
-        next = min(offset - offset % 1400 + 1400, @film.size())
-        crossed = schedule[offset] + 1000 * (next - offset + 100)
-        schedule[offset] >= 0
-          and (next == @film.size() or crossed <= schedule[next])
-          and every frame in @first_frame..end {
-            (offset >= @film.end_of(frame) or crossed <= rate * (delay + @time_of(frame) - jitter))
-              and (next <= @film.start_of(frame) + @buffer
-                or schedule[offset] >= rate * (delay + @time_of(frame) + jitter))
-          }
-      }
+  next = min(offset - offset % 1400 + 1400, @film.size())
+  crossed = schedule[offset] + 1000 * (next - offset + 100)
+  schedule[offset] >= 0
+    and (next == @film.size() or crossed <= schedule[next])
+    and every frame in @first_frame..end {
+      (offset >= @film.end_of(frame) or crossed <= rate * (delay + @time_of(frame) - jitter))
+        and (next <= @film.start_of(frame) + @buffer
+          or schedule[offset] >= rate * (delay + @time_of(frame) + jitter))
     }
 }
 
@@ -195,6 +195,7 @@ pub fn Viewing.shortest_delay(self, speed: Speed) -> Delay fails Refusal {
     }
   }
 
+  claim succeeds == @can_keep_up(speed)
   claim if succeeds { @keeps_up(speed, result) }
 
   // The frames before a refused one can be played, and no schedule or delay plays that one too.
@@ -206,18 +207,21 @@ pub fn Viewing.shortest_delay(self, speed: Speed) -> Delay fails Refusal {
       }
   }
 
+  spec count = @film.frame_count()
   match @need_at(speed) {
     :head_start(millibytes) => {
+      proof longest_delay_is_enough(self, speed, count)
       delay = millibytes.ceil_div(speed)
-      proof eager_plays(self, speed, delay, @film.frame_count())
-      proof head_start_is_needed(self, speed, @film.frame_count())
-      proof schedule_keeps_up(self, @eager_schedule(speed, delay), speed, delay)
+      proof eager_plays(self, speed, delay, count)
+      proof head_start_is_needed(self, speed)
+      proof head_start_decides(self, speed, delay, count)
       delay
     }
     :fails_at(frame) => {
       // The frames before it can be played, and it can't.
+      proof longest_delay_is_enough(self, speed, frame)
       proof eager_plays(self, speed, max_delay, frame)
-      proof shortfall_is_covered(self, speed, frame + 1, frame)
+      proof schedule_keeps_up(self, speed, frame + 1)
       fail Refusal { frame }
     }
   }
@@ -225,20 +229,32 @@ pub fn Viewing.shortest_delay(self, speed: Speed) -> Delay fails Refusal {
 
 // A film that was accepted is never refused from later on, however little the phone has by then.
 pub proof fn can_always_carry_on(viewing: Viewing, later: Viewing, speed: Speed) {
-  require identical(later.film, viewing.film), later.buffer == viewing.buffer
-  require later.first_frame >= viewing.first_frame
+  require viewing.leads_to(later), speed >= viewing.transport.min_speed()
   claim if viewing.shortest_delay(speed) succeeds { later.shortest_delay(speed) succeeds }
 
-  if viewing.shortest_delay(speed) returns delay and later.need_at(speed) is :fails_at(frame) {
-    schedule_keeps_up(viewing, viewing.eager_schedule(speed, delay), speed, delay)
-    prove every full in later.first_frame..frame + 1 {
-      later.keeps_up_between(speed, full, frame)
+  if viewing.can_keep_up(speed) {
+    prove every frame in later.first_frame..later.film.frame_count() {
+      every full in later.first_frame..frame + 1 { later.keeps_up_between(speed, full, frame) }
     } by {
-      prove later.time_of(frame) - later.time_of(full)
-        == viewing.time_of(frame) - viewing.time_of(full)
+      later_keeps_up(viewing, later, speed, full, frame)
     }
+  }
+}
 
-    keeping_up_leaves_room(later, speed, frame + 1, frame)
+// With `link=`, a phone that began with part of a piece may have been accepted thanks to that part.
+// So it either has to have begun at a piece's edge, such as the film's first byte, or to keep it.
+pub spec fn Viewing.leads_to(self, later: Viewing) -> Bool {
+  identical(later.film, @film)
+    and later.buffer == @buffer
+    and later.transport == @transport
+    and later.first_frame >= @first_frame
+    and (@transport is :bytes or @have % 1400 == 0 or later.have >= @have)
+}
+
+// Whether each frame can arrive in time at this rate, after a long enough delay.
+pub spec fn Viewing.can_keep_up(self, rate: Int) -> Bool {
+  every frame in @first_frame..@film.frame_count() {
+    every full in @first_frame..frame + 1 { @keeps_up_between(rate, full, frame) }
   }
 }
 
@@ -261,7 +277,11 @@ pub spec fn Viewing.keeps_up_between(self, rate: Int, full: Int, frame: Int) -> 
 }
 
 // Whether the film would play after some delay.
-pub fn Viewing.fits(self, speed: Speed) -> Bool { @need_at(speed) is :head_start(_) }
+pub fn Viewing.fits(self, speed: Speed) -> Bool {
+  claim result == @can_keep_up(speed)
+
+  @need_at(speed) is :head_start(_)
+}
 
 pub fn Viewing.is_too_slow(self, rate: Rate, delay: Delay) -> Bool {
   claim if result {
@@ -270,18 +290,11 @@ pub fn Viewing.is_too_slow(self, rate: Rate, delay: Delay) -> Bool {
 
   claim result or @keeps_up(rate, delay)
 
-  proof head_start_is_needed(self, rate, @film.frame_count())
+  proof schedule_keeps_up(self, rate, @film.frame_count())
+  proof head_start_decides(self, rate, delay, @film.frame_count())
   match @need_at(rate) {
-    :head_start(millibytes) => {
-      if i128(rate) * delay < millibytes { return true }
-      proof eager_plays(self, rate, delay, @film.frame_count())
-      proof schedule_keeps_up(self, @eager_schedule(rate, delay), rate, delay)
-      false
-    }
-    :fails_at(frame) => {
-      proof shortfall_is_covered(self, rate, @film.frame_count(), frame)
-      true
-    }
+    :head_start(millibytes) => i128(rate) * delay < millibytes
+    :fails_at(_) => true
   }
 }
 
@@ -297,12 +310,25 @@ fn Viewing.need_at(self, rate: Rate) -> Need {
 
   var head_start = 0, least_room = Int.max_value(), full = @first_frame
   for frame in @first_frame..@film.frame_count() {
+    invariant least_room == room_before(self, rate, full) and @first_frame <= full <= frame
+    invariant full == @first_frame or @freed_at(full - 1) <= @time_of(frame) - @transport.jitter()
+
+    // No frame so far has failed.
+    invariant has_room_before(self, rate, frame)
+    invariant head_start == largest_shortfall(self, rate, frame)
+
     (floor, due) = (@floor(frame), @due_at(frame))
+    proof needing_nothing_leaves_room(self, rate, frame)
     if floor <= @have { continue }
     while full <= frame and @freed_at(full) <= due {
+      invariant least_room == room_before(self, rate, full) and @first_frame <= full <= frame + 1
+      invariant full == @first_frame or @freed_at(full - 1) <= due
+
       least_room = min(least_room, 1000 * (@ceiling(full) - @have) - rate * @freed_at(full))
       full += 1
     }
+
+    proof room_decides(self, rate, frame, full)
 
     // With jitter, the room of the frames from `full` on is freed too late for this one.
     if full <= frame and @ceiling(full) < floor { return :fails_at(frame) }

@@ -77,12 +77,6 @@ proof fn gate_is_reachable(viewing: Viewing, delay: Delay, rate: Int, full: Int,
   claim if high.time < low.time { is_reachable(high, low, rate) }
 }
 
-proof fn frames_are_in_order(viewing: Viewing, first: Int, second: Int) {
-  require viewing.first_frame <= first < viewing.film.frame_count()
-  require viewing.first_frame <= second < viewing.film.frame_count()
-  claim (viewing.time_of(first) < viewing.time_of(second)) == (first < second)
-}
-
 proof fn taut_curve_is_safe(viewing: Viewing, delay: Delay, curve: Curve, speed: Speed) {
   require is_taut_string(viewing, delay, curve.corners), viewing.keeps_up(speed, delay)
   claim is_safe_throughout(viewing, delay, curve)

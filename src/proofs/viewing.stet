@@ -1,174 +1,177 @@
-// Why the one pass in `need_at` speaks for every possible schedule. None is ever ahead of the eager
-// schedule, which is the steady sender plus as much of the head start as there has been room for.
+// Why the one pass in `need_at` speaks for every possible schedule. Any schedule that works keeps
+// up, from the start and from each ceiling, and if a rate keeps up then the eager schedule works.
 part of viewing
 
-spec fn steadily_sent(viewing: Viewing, rate: Int, frame: Int) -> Int {
-  1000 * viewing.have + rate * viewing.time_of(frame)
-}
-
 spec fn shortfall(viewing: Viewing, rate: Int, frame: Int) -> Int {
-  1000 * viewing.film.end_of(frame) - steadily_sent(viewing, rate, frame)
+  1000 * (viewing.floor(frame) - viewing.have) - rate * viewing.due_at(frame)
 }
 
 // The least room that the steady sender leaves in the buffer, at any frame before `end`.
 spec fn room_before(viewing: Viewing, rate: Int, end: Int) -> Int {
   decreases end
-  claim result <= 1000 * viewing.buffer
 
-  if end <= viewing.first_frame or end > viewing.film.frame_count() { return 1000 * viewing.buffer }
-  ceiling = 1000 * (viewing.film.start_of(end - 1) + viewing.buffer)
-  min(room_before(viewing, rate, end - 1), ceiling - steadily_sent(viewing, rate, end - 1))
+  if end <= viewing.first_frame or end > viewing.film.frame_count() { return Int.max_value() }
+  room = 1000 * (viewing.ceiling(end - 1) - viewing.have) - rate * viewing.freed_at(end - 1)
+  min(room_before(viewing, rate, end - 1), room)
+}
+
+spec fn has_room_for(viewing: Viewing, rate: Int, frame: Int) -> Bool {
+  every full in viewing.first_frame..frame + 1 { viewing.keeps_up_between(rate, full, frame) }
 }
 
 spec fn has_room_before(viewing: Viewing, rate: Int, end: Int) -> Bool {
-  every frame in viewing.first_frame..end {
-    shortfall(viewing, rate, frame) <= room_before(viewing, rate, frame + 1)
-  }
+  every frame in viewing.first_frame..end { has_room_for(viewing, rate, frame) }
+}
+
+spec fn starts_in_time(viewing: Viewing, rate: Int, delay: Int, end: Int) -> Bool {
+  every frame in viewing.first_frame..end { viewing.keeps_up_from_start(rate, delay, frame) }
 }
 
 spec fn largest_shortfall(viewing: Viewing, rate: Int, end: Int) -> Int {
   decreases end
   claim result >= 0
-  claim if end <= viewing.film.frame_count() {
-    every frame in viewing.first_frame..end { shortfall(viewing, rate, frame) <= result }
-  }
 
   if end <= viewing.first_frame or end > viewing.film.frame_count() { return 0 }
-  max(largest_shortfall(viewing, rate, end - 1), shortfall(viewing, rate, end - 1))
+  earlier = largest_shortfall(viewing, rate, end - 1)
+  if viewing.floor(end - 1) <= viewing.have { return earlier }
+  max(earlier, shortfall(viewing, rate, end - 1))
 }
 
 spec fn is_need(viewing: Viewing, rate: Int, need: Need) -> Bool {
   count = viewing.film.frame_count()
   match need {
-    :head_start(amount) => 0 <= amount <= 1000 * viewing.buffer
-      and has_room_before(viewing, rate, count)
-      and amount == largest_shortfall(viewing, rate, count)
+    :head_start(amount) =>
+      has_room_before(viewing, rate, count) and amount == largest_shortfall(viewing, rate, count)
     :fails_at(frame) => viewing.first_frame <= frame < count
       and has_room_before(viewing, rate, frame)
-      and shortfall(viewing, rate, frame) > room_before(viewing, rate, frame + 1)
+      and not has_room_for(viewing, rate, frame)
   }
 }
 
-proof fn eager_is_steady_plus_head_start(viewing: Viewing, rate: Int, delay: Int, frame: Int) {
+pub proof fn frames_are_in_order(viewing: Viewing, first: Int, second: Int) {
+  require viewing.first_frame <= first <= second < viewing.film.frame_count()
+  claim 0 <= viewing.time_of(first) <= viewing.time_of(second) - (second - first)
+  claim viewing.floor(first) <= viewing.floor(second) <= viewing.position_of(viewing.film.size())
+  claim viewing.have <= viewing.ceiling(first) <= viewing.ceiling(second)
+  claim viewing.ceiling(second) <= viewing.position_of(viewing.film.size())
+}
+
+// The frames before `full` are those whose room is freed by the time that `frame` is due.
+proof fn room_decides(viewing: Viewing, rate: Rate, frame: Int, full: Int) {
   require viewing.first_frame <= frame < viewing.film.frame_count()
-  decreases frame
-  claim viewing.eagerly_sent(rate, delay, frame)
-    == steadily_sent(viewing, rate, frame)
-      + min(rate * delay, room_before(viewing, rate, frame + 1))
+  require viewing.first_frame <= full <= frame + 1
+  require full == viewing.first_frame or viewing.freed_at(full - 1) <= viewing.due_at(frame)
+  require full > frame or viewing.freed_at(full) > viewing.due_at(frame)
+  claim has_room_for(viewing, rate, frame)
+    == (shortfall(viewing, rate, frame) <= room_before(viewing, rate, full)
+      and (full > frame or viewing.ceiling(full) >= viewing.floor(frame)))
 
-  if frame > viewing.first_frame {
-    eager_is_steady_plus_head_start(viewing, rate, delay, frame - 1)
-  }
-}
-
-proof fn eager_is_ahead(
-  viewing: Viewing,
-  schedule: [Int],
-  rate: Int,
-  delay: Int,
-  end: Int,
-  frame: Int,
-) {
-  require viewing.plays(schedule, rate, delay, end), viewing.first_frame <= frame < end
-  decreases frame
-  claim schedule[frame] <= viewing.eagerly_sent(rate, delay, frame)
-
-  if frame > viewing.first_frame {
-    eager_is_ahead(viewing, schedule, rate, delay, end, frame - 1)
-  }
-}
-
-// Any schedule that works has both the head start and the room for each frame's shortfall.
-proof fn shortfall_is_covered(viewing: Viewing, rate: Int, end: Int, frame: Int) {
-  require viewing.first_frame <= frame < end <= viewing.film.frame_count()
-  claim every schedule: List<Int>, delay: Int {
-    if viewing.plays(schedule, rate, delay, end) {
-      shortfall(viewing, rate, frame) <= min(rate * delay, room_before(viewing, rate, frame + 1))
-    }
+  least_room_decides(viewing, rate, frame, full)
+  prove every late in full..frame + 1 {
+    viewing.keeps_up_between(rate, late, frame) == (viewing.ceiling(late) >= viewing.floor(frame))
+      and viewing.ceiling(late) >= viewing.ceiling(full)
   } by {
-    eager_is_ahead(viewing, schedule, rate, delay, end, frame)
-    eager_is_steady_plus_head_start(viewing, rate, delay, frame)
+    frames_are_in_order(viewing, full, late)
   }
 }
 
-// Those two are also enough.
-proof fn eager_plays(viewing: Viewing, rate: Int, delay: Int, end: Int) {
-  require rate >= 0, delay >= 0, viewing.first_frame <= end <= viewing.film.frame_count()
-  require has_room_before(viewing, rate, end)
-  require every frame in viewing.first_frame..end {
-    shortfall(viewing, rate, frame) <= rate * delay
-  }
-
-  claim viewing.plays(viewing.eager_schedule(rate, delay), rate, delay, end)
-
-  prove every frame in viewing.first_frame..end {
-    viewing.eagerly_sent(rate, delay, frame) >= 1000 * viewing.film.end_of(frame)
-  } by {
-    eager_is_steady_plus_head_start(viewing, rate, delay, frame)
-  }
-}
-
-proof fn head_start_is_needed(viewing: Viewing, rate: Int, end: Int) {
-  require viewing.first_frame <= end <= viewing.film.frame_count()
+proof fn least_room_decides(viewing: Viewing, rate: Rate, frame: Int, end: Int) {
+  require viewing.first_frame <= frame < viewing.film.frame_count()
+  require viewing.first_frame <= end <= frame + 1
+  require end == viewing.first_frame or viewing.freed_at(end - 1) <= viewing.due_at(frame)
   decreases end
-  claim every schedule: List<Int>, delay: Int {
-    if viewing.plays(schedule, rate, delay, viewing.film.frame_count()) {
-      largest_shortfall(viewing, rate, end) <= rate * delay
-    }
-  }
+  claim (shortfall(viewing, rate, frame) <= room_before(viewing, rate, end))
+    == every full in viewing.first_frame..end { viewing.keeps_up_between(rate, full, frame) }
 
   if end > viewing.first_frame {
-    head_start_is_needed(viewing, rate, end - 1)
-    shortfall_is_covered(viewing, rate, viewing.film.frame_count(), end - 1)
+    if end - 1 > viewing.first_frame { frames_are_in_order(viewing, end - 2, end - 1) }
+    least_room_decides(viewing, rate, frame, end - 1)
   }
 }
 
-proof fn schedule_keeps_up(viewing: Viewing, schedule: [Int], rate: Int, delay: Int) {
+proof fn needing_nothing_leaves_room(viewing: Viewing, rate: Int, frame: Int) {
+  require viewing.first_frame <= frame < viewing.film.frame_count()
+  claim if viewing.floor(frame) <= viewing.have { has_room_for(viewing, rate, frame) }
+
+  prove every full in viewing.first_frame..frame + 1 { viewing.have <= viewing.ceiling(full) } by {
+    frames_are_in_order(viewing, full, frame)
+  }
+}
+
+proof fn head_start_decides(viewing: Viewing, rate: Int, delay: Int, end: Int) {
+  require rate >= 0, delay >= 0, viewing.first_frame <= end <= viewing.film.frame_count()
+  decreases end
+  claim starts_in_time(viewing, rate, delay, end)
+    == (largest_shortfall(viewing, rate, end) <= rate * delay)
+
+  if end > viewing.first_frame { head_start_decides(viewing, rate, delay, end - 1) }
+}
+
+// No head start is more than a full buffer and the jitter, which the longest delay covers.
+proof fn longest_delay_is_enough(viewing: Viewing, speed: Speed, end: Int) {
+  require speed >= viewing.transport.min_speed()
+  require viewing.first_frame <= end <= viewing.film.frame_count()
+  require has_room_before(viewing, speed, end)
+  decreases end
+  claim largest_shortfall(viewing, speed, end) <= speed * max_delay
+
+  if end > viewing.first_frame {
+    longest_delay_is_enough(viewing, speed, end - 1)
+    frames_are_in_order(viewing, viewing.first_frame, end - 1)
+    prove viewing.keeps_up_between(speed, viewing.first_frame, end - 1)
+    prove 1000 * (viewing.ceiling(viewing.first_frame) - viewing.have)
+      <= speed * (max_delay - viewing.transport.jitter())
+  }
+}
+
+proof fn schedule_keeps_up(viewing: Viewing, rate: Int, end: Int) {
+  require rate >= 0, viewing.first_frame <= end <= viewing.film.frame_count()
+  claim every schedule: List<Int>, delay: Int {
+    if viewing.plays(schedule, rate, delay, end) {
+      has_room_before(viewing, rate, end) and starts_in_time(viewing, rate, delay, end)
+    }
+  } by {
+    match viewing.transport {
+      :bytes => bytes_keep_up(viewing, schedule, rate, delay, end)
+      :pieces(_) => pieces_keep_up(viewing, schedule, rate, delay, end)
+    }
+  }
+}
+
+proof fn head_start_is_needed(viewing: Viewing, rate: Int) {
   spec count = viewing.film.frame_count()
 
-  require viewing.plays(schedule, rate, delay, count)
+  require rate >= 0
 
-  claim viewing.keeps_up(rate, delay)
-
-  prove every frame in viewing.first_frame..count {
-    every full in viewing.first_frame..frame + 1 { viewing.keeps_up_between(rate, full, frame) }
+  claim every schedule: List<Int>, delay: Int {
+    if delay >= 0 and viewing.plays(schedule, rate, delay, count) {
+      largest_shortfall(viewing, rate, count) <= rate * delay
+    }
   } by {
-    schedule_keeps_to_rate(viewing, schedule, rate, delay, full, frame)
-  }
-
-  prove every frame in viewing.first_frame..count {
-    1000 * (viewing.film.end_of(frame) - viewing.have) <= rate * (viewing.time_of(frame) + delay)
-  } by {
-    schedule_keeps_to_rate(viewing, schedule, rate, delay, viewing.first_frame, frame)
+    schedule_keeps_up(viewing, rate, count)
+    head_start_decides(viewing, rate, delay, count)
   }
 }
 
-proof fn schedule_keeps_to_rate(
-  viewing: Viewing,
-  schedule: [Int],
-  rate: Int,
-  delay: Int,
-  from: Int,
-  to: Int,
-) {
-  require viewing.plays(schedule, rate, delay, viewing.film.frame_count())
-  require viewing.first_frame <= from <= to < viewing.film.frame_count()
-  decreases to
-  claim schedule[to] - schedule[from] <= rate * (viewing.time_of(to) - viewing.time_of(from))
+proof fn eager_plays(viewing: Viewing, rate: Int, delay: Int, end: Int) {
+  require rate >= 0, delay >= 0, viewing.first_frame <= end <= viewing.film.frame_count()
+  require has_room_before(viewing, rate, end), largest_shortfall(viewing, rate, end) <= rate * delay
+  claim viewing.plays(viewing.eager_schedule(rate, delay), rate, delay, end)
 
-  if from < to {
-    schedule_keeps_to_rate(viewing, schedule, rate, delay, from, to - 1)
+  head_start_decides(viewing, rate, delay, end)
+  match viewing.transport {
+    :bytes => eager_bytes_play(viewing, rate, delay, end)
+    :pieces(_) => eager_pieces_play(viewing, rate, delay, end)
   }
 }
 
-proof fn keeping_up_leaves_room(viewing: Viewing, rate: Int, end: Int, frame: Int) {
-  require viewing.first_frame <= frame < viewing.film.frame_count(), end <= frame + 1
-  require every full in viewing.first_frame..frame + 1 {
-    viewing.keeps_up_between(rate, full, frame)
-  }
+// A later viewing's floors are no further above its ceilings.
+proof fn later_keeps_up(viewing: Viewing, later: Viewing, rate: Int, full: Int, frame: Int) {
+  require viewing.leads_to(later), later.first_frame <= full <= frame < later.film.frame_count()
+  require viewing.keeps_up_between(rate, full, frame)
+  claim later.keeps_up_between(rate, full, frame)
 
-  decreases end
-  claim shortfall(viewing, rate, frame) <= room_before(viewing, rate, end)
-
-  if end > viewing.first_frame { keeping_up_leaves_room(viewing, rate, end - 1, frame) }
+  prove later.due_at(frame) - later.freed_at(full) == viewing.due_at(frame) - viewing.freed_at(full)
+  prove later.floor(frame) - later.ceiling(full)
+    <= max(viewing.floor(frame) - viewing.ceiling(full), 0)
 }
