@@ -8,7 +8,8 @@ part proofs/pacing
 
 import ./curve { Position, Time }
 import ./film { Offset }
-import ./plan { Plan }
+import ./plan { Plan, is_safe }
+import ./viewing { frames_are_in_order, piece_meets_frame, piece_spans }
 
 pub const max_piece_size = 4096
 
@@ -47,9 +48,9 @@ pub fn piece_at(plan: Plan, offset: Offset) -> Piece? {
   }
 
   if offset == plan.viewing.film.size() { return none }
-  proof curve.never_goes_back(plan.curve, 0, plan.play_time(film.frame_count() - 1))
   send_at = plan.curve.time_of(plan.viewing.position_of(offset))
   if plan.viewing.transport is :pieces(_) {
+    proof whole_piece_is_safe(plan, offset, send_at)
     return Piece { offset, size: plan.viewing.piece_end(offset) - offset, send_at }
   }
 
@@ -96,28 +97,41 @@ pub spec fn are_first_pieces(plan: Plan, pieces: [Piece]) -> Bool {
 
 // When a link of this rate starts to carry a piece, which waits for those ahead of it. The time is
 // multiplied by the rate, so that it needn't be rounded.
-pub spec fn link_start(pieces: [Piece], rate: Int, i: Int) -> Int {
+pub spec fn link_start(plan: Plan, pieces: [Piece], rate: Int, i: Int) -> Int {
   decreases i
 
   if i < 0 or i >= pieces.size { return 0 }
-  free_at = if i == 0 { 0 } else { link_start(pieces, rate, i - 1) + 1000 * pieces[i - 1].size }
+  overhead = if plan.viewing.transport is :bytes { 0 } else { 100 }
+  free_at = if i == 0 {
+    0
+  } else {
+    link_start(plan, pieces, rate, i - 1) + 1000 * (pieces[i - 1].size + overhead)
+  }
+
   max(free_at, rate * pieces[i].send_at)
 }
 
 // On a link of the peak rate or more, each piece starts in time for the rest of any frame that
 // needs it to follow. So for the piece with a frame's last byte, this says that the frame is in
-// time.
+// time. With `link=`, all of the piece and its overhead have crossed, with a jitter to spare.
 pub proof fn frames_arrive_in_time(plan: Plan, pieces: [Piece], rate: Int, i: Int, frame: Int) {
   require are_first_pieces(plan, pieces), rate >= plan.peak_rate, 0 <= i < pieces.size
   require plan.viewing.first_frame <= frame < plan.viewing.film.frame_count()
   require pieces[i].offset < plan.viewing.film.end_of(frame)
-  decreases i
-  claim link_start(pieces, rate, i) + 1000 * (plan.viewing.film.end_of(frame) - pieces[i].offset)
-    <= rate * plan.play_time(frame)
 
-  if i > 0 { frames_arrive_in_time(plan, pieces, rate, i - 1, frame) }
-  curve.keeps_to_rate(plan.curve, plan.peak_rate, pieces[i].send_at, plan.play_time(frame))
-  mul_monotonic(plan.peak_rate, rate, plan.play_time(frame) - pieces[i].send_at)
+  spec start = link_start(plan, pieces, rate, i)
+  claim match plan.viewing.transport {
+    :bytes => start + 1000 * (plan.viewing.film.end_of(frame) - pieces[i].offset)
+      <= rate * plan.play_time(frame)
+    :pieces(jitter) =>
+      start + 1000 * (pieces[i].size + 100) <= rate * (plan.play_time(frame) - jitter)
+  }
+
+  floor_is_reached_in_time(plan, pieces, rate, i, frame)
+  if plan.viewing.transport is :pieces(_) {
+    takes_its_cost(plan, pieces, i)
+    piece_meets_frame(plan.viewing, pieces[i].offset, frame)
+  }
 }
 
 // Finds the first frame that plays after the curve has gone past this offset.

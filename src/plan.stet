@@ -1,9 +1,10 @@
 // Plans a viewing. The funnel proposes the curve, which is checked before it becomes a Plan.
 part proofs/plan
 
-import ./curve { Curve, Point, Time, is_reachable }
-import ./funnel { Funnel, Side, is_in_order, is_on, is_taut, keeps_to_rate }
-import ./viewing { Delay, Rate, Refusal, Speed, Viewing, frames_are_in_order }
+import ./curve { Curve, Point, Time, is_reachable, never_goes_back }
+import ./funnel { Funnel, Side, allows, is_in_order, is_on, is_taut, keeps_to_rate, stays_taut }
+import ./transport { max_jitter }
+import ./viewing { Delay, Rate, Refusal, Speed, Viewing, frames_are_in_order, max_delay }
 
 // The curve's time 0 is when sending starts, and the first frame plays `delay` after that.
 pub type Plan {
@@ -15,6 +16,7 @@ pub type Plan {
 }
   // It starts from what the phone has, never lets it run dry, and never overflows it.
   claim is_safe_throughout(@viewing, @delay, @curve)
+  claim @curve.end().offset == @viewing.position_of(@viewing.film.size())
 
   // It keeps within its peak rate, and no schedule with this delay keeps within a lower one.
   claim @curve.is_within_rate(@peak_rate)
@@ -79,10 +81,12 @@ pub fn Plan.new(viewing: Viewing, speed: Speed, wanted_delay: Delay) -> Plan fai
 
   shortest_delay = viewing.shortest_delay(speed)
   delay = max(shortest_delay, wanted_delay)
+  proof longer_delay_keeps_up(viewing, speed, shortest_delay, delay)
+  proof floors_are_reachable(viewing, delay, speed)
   corners = taut_corners(viewing, delay)
-  proof taut_string_goes_forward(viewing, delay, corners, speed)
+  proof taut_string_goes_forward(viewing, delay, corners)
   curve = Curve.through(corners) else panic("the curve goes backward")
-  proof taut_curve_is_safe(viewing, delay, curve, speed)
+  proof taut_curve_is_safe(viewing, delay, curve)
   if not is_safe_curve(viewing, delay, curve) { panic("the curve runs dry or overflows") }
 
   peak_rate = curve.peak_rate()
@@ -107,14 +111,24 @@ pub fn Plan.play_time(self, frame: Int) -> Time {
 // The curve has to pass above each frame's floor when that's due, and below its ceiling until its
 // room is freed. The funnel takes those points in order of time.
 fn taut_corners(viewing: Viewing, delay: Delay) -> List<Point> {
+  proved require has_open_gates(viewing, delay)
   claim never panics
   claim is_taut_string(viewing, delay, result)
 
+  end = end_frame(viewing)
   var funnel = Funnel(Point { time: 0, offset: viewing.have }), full = viewing.first_frame
-  for frame in viewing.first_frame..end_frame(viewing) {
+  for frame in viewing.first_frame..end {
+    invariant has_bounds_before(viewing, delay, funnel, frame, full) and full <= frame
+    invariant funnel.top().time <= funnel.end().time
+
+    proof takes_bound(viewing, delay, :floor, funnel.lows, frame)
     due = delay + viewing.due_at(frame)
     if due <= 0 { continue }  // The delay is only this short if the phone has the frame already.
     while full <= frame and delay + viewing.freed_at(full) <= due {
+      invariant has_bounds_before(viewing, delay, funnel, frame, full) and full <= frame + 1
+      invariant funnel.top().time <= due
+
+      proof takes_bound(viewing, delay, :ceiling, funnel.highs, full)
       freed = delay + viewing.freed_at(full)
       if freed > 0 {
         funnel.pass_below(Point { time: freed, offset: viewing.ceiling(full) })
@@ -123,26 +137,39 @@ fn taut_corners(viewing: Viewing, delay: Delay) -> List<Point> {
       full += 1
     }
 
+    proof takes_bound(viewing, delay, :floor, funnel.lows, frame)
     funnel.pass_above(Point { time: due, offset: viewing.floor(frame) })
   }
 
-  funnel.finish()
+  spec lows = funnel.lows
+  spec highs = funnel.highs
+  corners = funnel.finish()
+  proof string_is_finished(viewing, delay, lows, highs, end, full, corners)
+  corners
 }
 
 // The curve ends when the frame before this one is due. With `speed=` that's the last frame, and
 // with `link=` it's the first that needs the last piece.
 fn end_frame(viewing: Viewing) -> Int {
+  claim ends_before(viewing, result)
+
   var end = viewing.film.frame_count()
   if viewing.transport is :bytes { return end }
   total = viewing.position_of(viewing.film.size())
   if total == viewing.have { return viewing.first_frame }
-  while end - 1 > viewing.first_frame and viewing.floor(end - 2) == total { end -= 1 }
+  while end - 1 > viewing.first_frame and viewing.floor(end - 2) == total {
+    invariant end > viewing.first_frame and ends_before(viewing, end)
+
+    end -= 1
+  }
+
   end
 }
 
 fn is_safe_curve(viewing: Viewing, delay: Delay, curve: Curve) -> Bool {
   claim result == is_safe_throughout(viewing, delay, curve)
 
+  proof both_ends_decide(viewing, delay, curve)
   jitter = viewing.transport.jitter()
   curve.offset_at(0) == viewing.have
     and passes_gates(viewing, delay - jitter, curve)
@@ -151,6 +178,11 @@ fn is_safe_curve(viewing: Viewing, delay: Delay, curve: Curve) -> Bool {
 
 // Whether the curve is between each frame's floor and its ceiling, if the first plays at `start`.
 fn passes_gates(viewing: Viewing, start: Int, curve: Curve) -> Bool {
+  require -max_jitter <= start <= max_delay + max_jitter
+  claim result == every frame in viewing.first_frame..viewing.film.frame_count() {
+    is_in_gate(viewing, start, curve, frame)
+  }
+
   for frame in viewing.first_frame..viewing.film.frame_count() {
     time = max(start + viewing.time_of(frame), 0)
     if not curve.is_between(time, viewing.floor(frame), viewing.ceiling(frame)) { return false }

@@ -2,7 +2,6 @@ import random
 import ./film { Film, FrameSize, Offset }
 import ./link_model { LinkCase }
 import ./model { Case }
-import ./viewing { max_delay }
 
 fn chase(buffer: Int, first_frame: Int = 0, have: Offset = 0) -> Viewing {
   film = Film(1, [1000, 1000, 1000, 1000, 5000, 5000, 1000, 1000])

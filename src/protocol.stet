@@ -108,6 +108,7 @@ pub spec fn Request.names(self, films: Catalog, viewing: Viewing) -> Bool {
 // Whether the plan follows every field of the request.
 pub spec fn Request.is_met_by(self, films: Catalog, plan: Plan) -> Bool {
   @names(films, plan.viewing)
+    and plan.viewing.transport.min_speed() <= @speed() <= max_speed
     and plan.viewing.shortest_delay(@speed()) returns shortest
     and plan.shortest_delay == shortest
     and plan.delay == max(shortest, @delay)

@@ -201,6 +201,28 @@ pub proof fn is_in_order(side: Side, bounds: [Point], corners: [Point], i: Int, 
   if i < j { is_in_order(side, bounds, corners, i, j - 1) }
 }
 
+// More bounds make no difference if they're before the string, after it, or at its end.
+pub proof fn stays_taut(side: Side, bounds: [Point], more: [Point], corners: [Point]) {
+  require is_taut(side, bounds, corners), every bound in bounds { more.has(bound) }
+
+  spec last = corners[corners.size - 1]
+
+  require every bound in more {
+    bounds.has(bound) or bound.time <= corners[0].time or bound.time > last.time or bound == last
+  }
+
+  claim is_taut(side, more, corners)
+
+  prove every i in 1..corners.size {
+    corners[0].time <= corners[i - 1].time
+      and (corners[i].time < last.time
+        or (i == corners.size - 1 and is_on(side, corners[i - 1], last, last)))
+  } by {
+    is_in_order(side, bounds, corners, 0, i - 1)
+    if i + 1 < corners.size { is_in_order(side, bounds, corners, i + 1, corners.size - 1) }
+  }
+}
+
 proof fn floor_finishes(lows: [Point], highs: [Point], corners: [Point], floor: [Point]) {
   require is_taut(:floor, lows, corners), is_path(:floor, lows, corners, floor)
   require is_taut(:ceiling, highs, corners)
