@@ -10,7 +10,7 @@ import ./plan { Plan }
 import ./protocol { Order, Request, max_line_size }
 import ./remedy { Remedy }
 import ./stream { Stream, wait_for_backlog }
-import ./viewing { Viewing }
+import ./viewing { Speed, Viewing, max_speed }
 
 // At worst, a curve has a corner at every frame, or with jitter one on each side of it. Its lists
 // take more room while they're growing.
@@ -97,6 +97,11 @@ fn plan_or_refuse(edit connection: listener.Connection, films: Catalog, request:
     request.names(films, viewing) and viewing.shortest_delay(request.speed()) fails refusal
   }
 
+  // With `link=`, and only then, the refusal says exactly what would be accepted.
+  claim before protocol.refusal_line(viewing, _, remedy) {
+    1 <= request.speed() <= max_speed and is_remedy_for(viewing, request.speed(), remedy)
+  }
+
   order = request.check(films) catch problem {
     connection.send(protocol.problem_line(problem))
     return none
@@ -125,8 +130,17 @@ fn most_corners(viewing: Viewing) -> Int {
 
 // Only a viewer who named their link is told what they'd need.
 fn find_remedy(order: Order) -> Remedy? {
+  claim if succeeds { is_remedy_for(order.viewing, order.speed, result) }
+
   if order.viewing.transport is :bytes { return none }
   cores.compute(() => Remedy(order.viewing, order.speed)) else fail why_not_computed()
+}
+
+spec fn is_remedy_for(viewing: Viewing, link: Speed, remedy: Remedy?) -> Bool {
+  match viewing.transport {
+    :bytes => remedy is none
+    :pieces(_) => remedy is some(needs) and needs.is_exact(viewing, link)
+  }
 }
 
 fn why_not_computed() -> listener.EndReason {

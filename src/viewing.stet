@@ -56,6 +56,10 @@ pub fn Viewing.position_of(self, offset: Offset) -> Position {
 
 // The reverse of `position_of`.
 pub fn Viewing.offset_at(self, position: Position) -> Offset {
+  claim every offset in 0..@film.size() + 1 {
+    if @position_of(offset) == position { result == offset }
+  }
+
   if @transport is :bytes or position <= @have { return position }
   from_film_start = position + piece_overhead * (@have / piece_size)
   from_film_start - piece_overhead * from_film_start.ceil_div(piece_size + piece_overhead)

@@ -175,3 +175,31 @@ proof fn later_keeps_up(viewing: Viewing, later: Viewing, rate: Int, full: Int, 
   prove later.floor(frame) - later.ceiling(full)
     <= max(viewing.floor(frame) - viewing.ceiling(full), 0)
 }
+
+pub proof fn more_speed_helps(viewing: Viewing, rate: Int, faster: Int) {
+  claim if 0 <= rate <= faster and viewing.can_keep_up(rate) { viewing.can_keep_up(faster) }
+
+  if 0 <= rate <= faster and viewing.can_keep_up(rate) {
+    prove every frame in viewing.first_frame..viewing.film.frame_count() {
+      every full in viewing.first_frame..frame + 1 { viewing.keeps_up_between(faster, full, frame) }
+    } by {
+      prove viewing.keeps_up_between(rate, full, frame)
+    }
+  }
+}
+
+pub proof fn more_buffer_helps(viewing: Viewing, rate: Int, buffer: Buffer) {
+  require buffer >= viewing.buffer
+
+  spec larger = Viewing { ..viewing, buffer }
+  claim if viewing.can_keep_up(rate) { larger.can_keep_up(rate) }
+
+  if viewing.can_keep_up(rate) {
+    prove every frame in viewing.first_frame..viewing.film.frame_count() {
+      every full in viewing.first_frame..frame + 1 { larger.keeps_up_between(rate, full, frame) }
+    } by {
+      prove viewing.keeps_up_between(rate, full, frame)
+      prove larger.ceiling(full) >= viewing.ceiling(full)
+    }
+  }
+}
