@@ -2,7 +2,7 @@
 part proofs/plan
 
 import ./curve { Curve, Point, Time, is_reachable, never_goes_back }
-import ./funnel { Funnel, Side, allows, is_in_order, is_on, is_taut, keeps_to_rate, stays_taut }
+import ./funnel { Funnel, Side, allows, is_on, is_taut, keeps_to_rate, stays_taut }
 import ./transport { max_jitter }
 import ./viewing { Delay, Rate, Refusal, Speed, Viewing, frames_are_in_order, max_delay }
 
@@ -81,7 +81,6 @@ pub fn Plan.new(viewing: Viewing, speed: Speed, wanted_delay: Delay) -> Plan fai
 
   shortest_delay = viewing.shortest_delay(speed)
   delay = max(shortest_delay, wanted_delay)
-  proof longer_delay_keeps_up(viewing, speed, shortest_delay, delay)
   proof floors_are_reachable(viewing, delay, speed)
   corners = taut_corners(viewing, delay)
   proof taut_string_goes_forward(viewing, delay, corners)
@@ -126,7 +125,6 @@ fn taut_corners(viewing: Viewing, delay: Delay) -> List<Point> {
     if due <= 0 { continue }  // The delay is only this short if the phone has the frame already.
     while full <= frame and delay + viewing.freed_at(full) <= due {
       invariant has_bounds_before(viewing, delay, funnel, frame, full) and full <= frame + 1
-      invariant funnel.top().time <= due
 
       proof takes_bound(viewing, delay, :ceiling, funnel.highs, full)
       freed = delay + viewing.freed_at(full)
@@ -137,7 +135,6 @@ fn taut_corners(viewing: Viewing, delay: Delay) -> List<Point> {
       full += 1
     }
 
-    proof takes_bound(viewing, delay, :floor, funnel.lows, frame)
     funnel.pass_above(Point { time: due, offset: viewing.floor(frame) })
   }
 
@@ -157,11 +154,7 @@ fn end_frame(viewing: Viewing) -> Int {
   if viewing.transport is :bytes { return end }
   total = viewing.position_of(viewing.film.size())
   if total == viewing.have { return viewing.first_frame }
-  while end - 1 > viewing.first_frame and viewing.floor(end - 2) == total {
-    invariant end > viewing.first_frame and ends_before(viewing, end)
-
-    end -= 1
-  }
+  while end - 1 > viewing.first_frame and viewing.floor(end - 2) == total { end -= 1 }
 
   end
 }

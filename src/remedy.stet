@@ -41,6 +41,8 @@ fn least_link(viewing: Viewing) -> Speed? {
     viewing.can_keep_up(link) == (found is some(needed) and link >= needed)
   } by {
     needed = found else max_speed + 1
+
+    // Any faster link than the one that was found will do, and no slower one will.
     more_speed_helps(viewing, needed, link)
     more_speed_helps(viewing, link, needed - 1)
   }

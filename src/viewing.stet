@@ -222,8 +222,9 @@ pub fn Viewing.shortest_delay(self, speed: Speed) -> Delay fails Refusal {
       delay
     }
     :fails_at(frame) => {
-      // The frames before it can be played, and it can't.
       proof longest_delay_is_enough(self, speed, frame)
+
+      // The frames before it can be played, and it can't.
       proof eager_plays(self, speed, max_delay, frame)
       proof schedule_keeps_up(self, speed, frame + 1)
       fail Refusal { frame }
@@ -326,7 +327,6 @@ fn Viewing.need_at(self, rate: Rate) -> Need {
     if floor <= @have { continue }
     while full <= frame and @freed_at(full) <= due {
       invariant least_room == room_before(self, rate, full) and @first_frame <= full <= frame + 1
-      invariant full == @first_frame or @freed_at(full - 1) <= due
 
       least_room = min(least_room, 1000 * (@ceiling(full) - @have) - rate * @freed_at(full))
       full += 1

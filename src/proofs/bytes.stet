@@ -58,7 +58,5 @@ proof fn eager_is_on_course(viewing: Viewing, rate: Int, delay: Int, earlier: In
   claim 1000 * viewing.film.end_of(frame) - viewing.eagerly_sent(rate, delay, earlier)
     <= rate * (viewing.time_of(frame) - viewing.time_of(earlier))
 
-  frames_are_in_order(viewing, earlier, frame)
-  prove viewing.keeps_up_between(rate, earlier, frame)
   if earlier > viewing.first_frame { eager_is_on_course(viewing, rate, delay, earlier - 1, frame) }
 }

@@ -193,7 +193,7 @@ proof fn is_outside_path(
   }
 }
 
-pub proof fn is_in_order(side: Side, bounds: [Point], corners: [Point], i: Int, j: Int) {
+proof fn is_in_order(side: Side, bounds: [Point], corners: [Point], i: Int, j: Int) {
   require is_taut(side, bounds, corners), 0 <= i <= j < corners.size
   decreases j
   claim corners[i].time <= corners[j].time
@@ -218,6 +218,7 @@ pub proof fn stays_taut(side: Side, bounds: [Point], more: [Point], corners: [Po
       and (corners[i].time < last.time
         or (i == corners.size - 1 and is_on(side, corners[i - 1], last, last)))
   } by {
+    // Every stretch lies between the string's two ends.
     is_in_order(side, bounds, corners, 0, i - 1)
     if i + 1 < corners.size { is_in_order(side, bounds, corners, i + 1, corners.size - 1) }
   }

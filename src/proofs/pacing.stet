@@ -13,8 +13,6 @@ proof fn plays_after(plan: Plan, frame: Int, next_frame: Int, offset: Int, send_
   claim (plan.play_time(frame) > send_at) == (frame >= next_frame)
   claim frame >= next_frame or plan.viewing.film.end_of(frame) <= offset
 
-  prove is_safe(plan.viewing, max(next_frame - 1, frame), plan.curve, plan.delay)
-
   if frame >= next_frame {
     if plan.play_time(next_frame) <= send_at {
       curve.never_goes_back(plan.curve, plan.play_time(next_frame), send_at)
@@ -27,8 +25,8 @@ proof fn plays_after(plan: Plan, frame: Int, next_frame: Int, offset: Int, send_
   }
 }
 
-// With `link=`, no floor or ceiling is inside a piece. So the curve begins it before any frame that
-// needs it is due, and after any frame that's in its way is freed.
+// With `link=`, the curve begins a piece before any frame that needs it is due, and after any frame
+// that's in its way is freed.
 proof fn whole_piece_is_safe(plan: Plan, offset: Offset, send_at: Time) {
   spec viewing = plan.viewing
 
@@ -45,31 +43,12 @@ proof fn whole_piece_is_safe(plan: Plan, offset: Offset, send_at: Time) {
   } by {
     (due, freed) =
       (max(plan.delay + viewing.due_at(frame), 0), plan.delay + viewing.freed_at(frame))
+
+    // The whole piece is on one side of the frame's floor, and of its ceiling.
     piece_meets_frame(viewing, offset, frame)
-    prove is_safe(viewing, frame, plan.curve, plan.delay)
-    curve.never_goes_back(plan.curve, 0, due)
     if due <= send_at { curve.never_goes_back(plan.curve, due, send_at) }
     if freed > send_at { curve.never_goes_back(plan.curve, send_at + 1, freed) }
   }
-}
-
-proof fn takes_its_cost(plan: Plan, pieces: [Piece], i: Int) {
-  spec viewing = plan.viewing
-
-  require are_first_pieces(plan, pieces), viewing.transport is :pieces(_), 0 <= i < pieces.size
-  decreases i
-
-  claim viewing.starts_piece(pieces[i].offset)
-  claim pieces[i].end() == viewing.piece_end(pieces[i].offset)
-  claim viewing.position_of(pieces[i].end()) - viewing.position_of(pieces[i].offset)
-    == pieces[i].size + 100
-
-  if i > 0 {
-    takes_its_cost(plan, pieces, i - 1)
-    piece_spans(viewing, pieces[i - 1].offset)
-  }
-
-  piece_spans(viewing, pieces[i].offset)
 }
 
 proof fn floor_is_reached_in_time(plan: Plan, pieces: [Piece], rate: Int, i: Int, frame: Int) {
@@ -85,13 +64,8 @@ proof fn floor_is_reached_in_time(plan: Plan, pieces: [Piece], rate: Int, i: Int
       + 1000 * (viewing.floor(frame) - viewing.position_of(pieces[i].offset))
     <= rate * due
 
-  if i > 0 {
-    floor_is_reached_in_time(plan, pieces, rate, i - 1, frame)
-    if viewing.transport is :pieces(_) { takes_its_cost(plan, pieces, i - 1) }
-  }
+  if i > 0 { floor_is_reached_in_time(plan, pieces, rate, i - 1, frame) }
 
-  prove is_safe(viewing, frame, plan.curve, plan.delay)
-  prove pieces[i].send_at < due
   curve.keeps_to_rate(plan.curve, plan.peak_rate, pieces[i].send_at, due)
   mul_monotonic(plan.peak_rate, rate, due - pieces[i].send_at)
 }

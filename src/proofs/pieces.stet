@@ -1,8 +1,8 @@
 // With `link=`, a schedule can play a film exactly if the rate keeps up.
 part of viewing
 
-// A piece takes the curve on by its cost, and no floor or ceiling is inside it.
-pub proof fn piece_spans(viewing: Viewing, offset: Offset) {
+// A piece takes the curve on by its cost.
+proof fn piece_spans(viewing: Viewing, offset: Offset) {
   require viewing.transport is :pieces(_), viewing.starts_piece(offset)
 
   spec next = viewing.piece_end(offset)
@@ -11,6 +11,7 @@ pub proof fn piece_spans(viewing: Viewing, offset: Offset) {
   claim viewing.position_of(next) - viewing.position_of(offset) == next - offset + 100
 }
 
+// No floor or ceiling is inside a piece.
 pub proof fn piece_meets_frame(viewing: Viewing, offset: Offset, frame: Int) {
   require viewing.transport is :pieces(_), viewing.have <= offset < viewing.film.size()
   require viewing.first_frame <= frame < viewing.film.frame_count()
@@ -62,23 +63,9 @@ proof fn pieces_keep_up_between(
 
   if viewing.floor(frame) > viewing.ceiling(full) {
     waiting = piece_start(viewing, viewing.film.start_of(full) + viewing.buffer)
-    first_to_wait(viewing, full, frame)
-    piece_spans(viewing, waiting)
     prove schedule[waiting] >= rate * (delay + viewing.freed_at(full))
     leaves_time_for(viewing, schedule, rate, delay, end, waiting, frame)
   }
-}
-
-// If a floor is above a ceiling, its frame needs the first piece that has to wait at that ceiling.
-proof fn first_to_wait(viewing: Viewing, full: Int, frame: Int) {
-  require viewing.transport is :pieces(_)
-  require viewing.first_frame <= full <= frame < viewing.film.frame_count()
-  require viewing.floor(frame) > viewing.ceiling(full)
-
-  spec waiting = piece_start(viewing, viewing.film.start_of(full) + viewing.buffer)
-  claim viewing.starts_piece(waiting) and waiting < viewing.film.end_of(frame)
-  claim viewing.position_of(waiting) == viewing.ceiling(full)
-  claim viewing.piece_end(waiting) > viewing.film.start_of(full) + viewing.buffer
 }
 
 // A piece starts soon enough for all that a frame needs to follow it, one piece at a time.
@@ -99,12 +86,11 @@ proof fn leaves_time_for(
   claim schedule[offset] + 1000 * (viewing.floor(frame) - viewing.position_of(offset))
     <= rate * (delay + viewing.due_at(frame))
 
-  next = viewing.piece_end(offset)
+  // The link has to carry this piece's whole cost before it starts the next.
   piece_spans(viewing, offset)
+  next = viewing.piece_end(offset)
   if next < viewing.film.end_of(frame) {
     leaves_time_for(viewing, schedule, rate, delay, end, next, frame)
-  } else {
-    prove viewing.piece_end(viewing.film.end_of(frame) - 1) == next
   }
 }
 
@@ -123,14 +109,12 @@ proof fn eager_pieces_play(viewing: Viewing, rate: Int, delay: Int, end: Int) {
   } by {
     if viewing.starts_piece(offset) {
       next = viewing.piece_end(offset)
-      piece_spans(viewing, offset)
       eager_pieces_queue(viewing, rate, delay, offset, next, count)
       prove every frame in viewing.first_frame..end {
         if offset < viewing.film.end_of(frame) {
           schedule[offset] + 1000 * (next - offset + 100) <= rate * (delay + viewing.due_at(frame))
         }
       } by {
-        piece_meets_frame(viewing, offset, frame)
         eager_piece_is_in_time(viewing, rate, delay, offset, frame, count)
       }
 
@@ -139,7 +123,6 @@ proof fn eager_pieces_play(viewing: Viewing, rate: Int, delay: Int, end: Int) {
           schedule[offset] >= rate * (delay + viewing.freed_at(frame))
         }
       } by {
-        piece_meets_frame(viewing, offset, frame)
         eager_piece_waits(viewing, rate, delay, offset, frame, count)
       }
     }
@@ -202,6 +185,5 @@ proof fn eager_piece_is_in_time(
   if end > viewing.first_frame {
     eager_piece_is_in_time(viewing, rate, delay, offset, frame, end - 1)
     prove viewing.keeps_up_between(rate, min(end - 1, frame), frame)
-    if end - 1 > frame { frames_are_in_order(viewing, frame, end - 1) }
   }
 }

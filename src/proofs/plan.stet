@@ -83,8 +83,6 @@ proof fn takes_bound(viewing: Viewing, delay: Delay, side: Side, given: [Point],
     or bound(viewing, delay, :ceiling, frame + 1).time > point.time
 
   is_bound(viewing, delay, side, frame)
-  if frame > viewing.first_frame { frames_are_in_order(viewing, frame - 1, frame) }
-  if frame + 1 < viewing.film.frame_count() { frames_are_in_order(viewing, frame, frame + 1) }
 }
 
 // The bounds that the funnel wasn't given are at time 0, or after the string's end.
@@ -107,13 +105,6 @@ proof fn rest_are_cleared(
     or bound(viewing, delay, side, end).time > last.time
 
   claim is_taut(side, bounds(viewing, delay, side), corners)
-
-  prove every i, point in bounds(viewing, delay, side) {
-    given.has(point) or point.time <= 0 or point.time > last.time
-  } by {
-    prove point == bound(viewing, delay, side, viewing.first_frame + i)
-    if viewing.first_frame + i >= end { frames_are_in_order(viewing, end, viewing.first_frame + i) }
-  }
 
   stays_taut(side, given, bounds(viewing, delay, side), corners)
 }
@@ -143,12 +134,8 @@ proof fn string_is_finished(
 
   claim is_taut_string(viewing, delay, corners)
 
-  if end > viewing.first_frame {
-    is_bound(viewing, delay, :floor, end - 1)
-    if end < viewing.film.frame_count() { frames_are_in_order(viewing, end - 1, end) }
-  }
+  if end > viewing.first_frame { is_bound(viewing, delay, :floor, end - 1) }
 
-  if corners.size > 1 { is_in_order(:floor, lows, corners, 1, corners.size - 1) }
   rest_are_cleared(viewing, delay, :floor, lows, end, corners)
   rest_are_cleared(viewing, delay, :ceiling, highs, full, corners)
 }
@@ -158,13 +145,6 @@ spec fn ends_before(viewing: Viewing, end: Int) -> Bool {
   viewing.first_frame <= end <= viewing.film.frame_count()
     and viewing.position_of(viewing.film.size())
       == if end == viewing.first_frame { viewing.have } else { viewing.floor(end - 1) }
-}
-
-proof fn longer_delay_keeps_up(viewing: Viewing, rate: Rate, shortest: Delay, delay: Delay) {
-  require viewing.keeps_up(rate, shortest), shortest <= delay
-  claim viewing.keeps_up(rate, delay)
-
-  mul_monotonic(shortest, delay, rate)
 }
 
 // At a rate that keeps up, each floor can be reached from the start and from any earlier ceiling.
@@ -208,18 +188,6 @@ proof fn gate_is_reachable(viewing: Viewing, delay: Delay, rate: Int, full: Int,
   prove viewing.keeps_up_between(rate, min(full, frame), frame)
 }
 
-proof fn bounds_are_in_the_film(viewing: Viewing, delay: Delay) {
-  claim every i, low in bounds(viewing, delay, :floor) {
-    low.offset <= viewing.position_of(viewing.film.size())
-  } by {
-    frames_are_in_order(viewing, viewing.first_frame + i, viewing.first_frame + i)
-  }
-
-  claim every i, high in bounds(viewing, delay, :ceiling) { viewing.have <= high.offset } by {
-    frames_are_in_order(viewing, viewing.first_frame + i, viewing.first_frame + i)
-  }
-}
-
 // The rate from any earlier ceiling to a floor is the most that a taut string ever needs. In the
 // same way, the rate from a floor to a ceiling is the least. The string's end counts as a ceiling.
 proof fn taut_string_goes_forward(viewing: Viewing, delay: Delay, corners: [Point]) {
@@ -228,7 +196,6 @@ proof fn taut_string_goes_forward(viewing: Viewing, delay: Delay, corners: [Poin
 
   (lows, highs) = (bounds(viewing, delay, :floor), bounds(viewing, delay, :ceiling))
   last = corners[corners.size - 1]
-  bounds_are_in_the_film(viewing, delay)
   stays_taut(:ceiling, highs, highs + [last], corners)
   keeps_to_rate(:floor, lows, highs + [last], corners, 0, 1)
 }
@@ -301,7 +268,6 @@ proof fn both_ends_decide(viewing: Viewing, delay: Delay, curve: Curve) {
       == (is_in_gate(viewing, delay - jitter, curve, frame)
         and is_in_gate(viewing, delay + jitter, curve, frame))
   } by {
-    frames_are_in_order(viewing, frame, frame)
     never_goes_back(curve, max(delay + viewing.due_at(frame), 0), delay + viewing.freed_at(frame))
   }
 }

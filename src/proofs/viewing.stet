@@ -67,12 +67,6 @@ proof fn room_decides(viewing: Viewing, rate: Rate, frame: Int, full: Int) {
       and (full > frame or viewing.ceiling(full) >= viewing.floor(frame)))
 
   least_room_decides(viewing, rate, frame, full)
-  prove every late in full..frame + 1 {
-    viewing.keeps_up_between(rate, late, frame) == (viewing.ceiling(late) >= viewing.floor(frame))
-      and viewing.ceiling(late) >= viewing.ceiling(full)
-  } by {
-    frames_are_in_order(viewing, full, late)
-  }
 }
 
 proof fn least_room_decides(viewing: Viewing, rate: Rate, frame: Int, end: Int) {
@@ -83,19 +77,12 @@ proof fn least_room_decides(viewing: Viewing, rate: Rate, frame: Int, end: Int) 
   claim (shortfall(viewing, rate, frame) <= room_before(viewing, rate, end))
     == every full in viewing.first_frame..end { viewing.keeps_up_between(rate, full, frame) }
 
-  if end > viewing.first_frame {
-    if end - 1 > viewing.first_frame { frames_are_in_order(viewing, end - 2, end - 1) }
-    least_room_decides(viewing, rate, frame, end - 1)
-  }
+  if end > viewing.first_frame { least_room_decides(viewing, rate, frame, end - 1) }
 }
 
 proof fn needing_nothing_leaves_room(viewing: Viewing, rate: Int, frame: Int) {
   require viewing.first_frame <= frame < viewing.film.frame_count()
   claim if viewing.floor(frame) <= viewing.have { has_room_for(viewing, rate, frame) }
-
-  prove every full in viewing.first_frame..frame + 1 { viewing.have <= viewing.ceiling(full) } by {
-    frames_are_in_order(viewing, full, frame)
-  }
 }
 
 proof fn head_start_decides(viewing: Viewing, rate: Int, delay: Int, end: Int) {
@@ -117,10 +104,7 @@ proof fn longest_delay_is_enough(viewing: Viewing, speed: Speed, end: Int) {
 
   if end > viewing.first_frame {
     longest_delay_is_enough(viewing, speed, end - 1)
-    frames_are_in_order(viewing, viewing.first_frame, end - 1)
     prove viewing.keeps_up_between(speed, viewing.first_frame, end - 1)
-    prove 1000 * (viewing.ceiling(viewing.first_frame) - viewing.have)
-      <= speed * (max_delay - viewing.transport.jitter())
   }
 }
 
@@ -149,7 +133,6 @@ proof fn head_start_is_needed(viewing: Viewing, rate: Int) {
     }
   } by {
     schedule_keeps_up(viewing, rate, count)
-    head_start_decides(viewing, rate, delay, count)
   }
 }
 
@@ -172,20 +155,10 @@ proof fn later_keeps_up(viewing: Viewing, later: Viewing, rate: Int, full: Int, 
   claim later.keeps_up_between(rate, full, frame)
 
   prove later.due_at(frame) - later.freed_at(full) == viewing.due_at(frame) - viewing.freed_at(full)
-  prove later.floor(frame) - later.ceiling(full)
-    <= max(viewing.floor(frame) - viewing.ceiling(full), 0)
 }
 
 pub proof fn more_speed_helps(viewing: Viewing, rate: Int, faster: Int) {
   claim if 0 <= rate <= faster and viewing.can_keep_up(rate) { viewing.can_keep_up(faster) }
-
-  if 0 <= rate <= faster and viewing.can_keep_up(rate) {
-    prove every frame in viewing.first_frame..viewing.film.frame_count() {
-      every full in viewing.first_frame..frame + 1 { viewing.keeps_up_between(faster, full, frame) }
-    } by {
-      prove viewing.keeps_up_between(rate, full, frame)
-    }
-  }
 }
 
 pub proof fn more_buffer_helps(viewing: Viewing, rate: Int, buffer: Buffer) {
@@ -199,7 +172,6 @@ pub proof fn more_buffer_helps(viewing: Viewing, rate: Int, buffer: Buffer) {
       every full in viewing.first_frame..frame + 1 { larger.keeps_up_between(rate, full, frame) }
     } by {
       prove viewing.keeps_up_between(rate, full, frame)
-      prove larger.ceiling(full) >= viewing.ceiling(full)
     }
   }
 }
