@@ -13,6 +13,8 @@ pub type Jitter = Int where 0 <= it <= max_jitter
 pub type Transport = bytes | pieces(Jitter)
 
 pub fn Transport.jitter(self) -> Jitter {
+  claim if self is :pieces(named) { result == named } else { result == 0 }
+
   match self {
     :bytes => 0
     :pieces(jitter) => jitter

@@ -48,6 +48,8 @@ pub fn Viewing.piece_end(self, offset: Offset) -> Offset {
 
 // The position at which the film has been sent up to this offset.
 pub fn Viewing.position_of(self, offset: Offset) -> Position {
+  claim if @transport is :bytes or offset <= @have { result == offset }
+
   match @transport {
     :bytes => offset
     :pieces(_) => offset + overhead_between(@have, offset)
@@ -68,6 +70,8 @@ pub fn Viewing.offset_at(self, position: Position) -> Offset {
 // The position that has to be reached before a frame can play.
 pub fn Viewing.floor(self, frame: Int) -> Position {
   require 0 <= frame < @film.frame_count()
+  claim result >= @position_of(@film.end_of(frame))
+  claim if @transport is :bytes { result == @film.end_of(frame) }
 
   end = @film.end_of(frame)
   if @transport is :bytes or end <= @have { return end }
@@ -77,6 +81,9 @@ pub fn Viewing.floor(self, frame: Int) -> Position {
 // The position that there's room for until a frame has played.
 pub fn Viewing.ceiling(self, frame: Int) -> Position {
   require 0 <= frame < @film.frame_count()
+  spec limit = min(@film.start_of(frame) + @buffer, @film.size())
+  claim result <= @position_of(limit)
+  claim if @transport is :bytes { result == limit }
 
   full = min(@film.start_of(frame) + @buffer, @film.size())
   if @transport is :bytes or full == @film.size() { return @position_of(full) }
