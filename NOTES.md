@@ -31,6 +31,8 @@
 - Any `play` stops the one before it on that connection, even if it's refused or gets an error.
 - A `play` is only answered once the phone's system has acknowledged all that was sent before it, so
   that the two clocks start together. That can add a round trip. Later commands wait their turn.
+- With `link=`, a film that was accepted from partway through a piece may be refused later, if the
+  phone has dropped that part.
 - With `link=`, a piece that the phone has part of is sent from `have`, and still costs 100 more.
 - With `link=`, a frame that fits in the buffer but whose pieces don't is refused as `too-slow`, with
   `needs-link=none`.

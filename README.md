@@ -12,18 +12,20 @@ overflowing, working ahead of action scenes. It then paces pieces of made-up fil
 In another terminal, with bash:
 
     exec 3<>/dev/tcp/127.0.0.1/9000
-    echo 'plan lagos-chase speed=24000 buffer=262144 delay=5000' >&3
+    echo 'plan lagos-chase link=24000 jitter=1000 buffer=262144 delay=5000' >&3
     head -n 3 <&3
 
-This film's action scenes play at over 40,000 bytes a second, but the plan never needs 17,000:
+This film's action scenes play at over 40,000 bytes a second, but the plan never needs 19,000, with
+its headers and a second of jitter:
 
-    plan shortest=45 delay=5000 peak=16796 points=8
+    plan shortest=1063 delay=5000 peak=18626 points=6
     point 0 0
-    point 31000 520662
+    point 30040 522200
 
 Each `NAME.film` in the folder begins with a line such as `fps 25`, and then has each frame's size in
 bytes, between spaces or line breaks. A film can have 1 to 240 frames a second, and up to 1,000,000
-frames of up to 10,000,000 bytes. There's no sign-in, so anyone who can connect may watch.
+frames of up to 10,000,000 bytes. There's no sign-in and no quota, so anyone who can connect may
+watch, and may hold places or flood the server with commands. Limiting viewers is the operator's job.
 
 ## The protocol
 
@@ -40,7 +42,9 @@ rates are in bytes a second. Frames are numbered from 0.
 
 | Field | Meaning | Default |
 |-|-|-|
-| `speed=` | How much film the connection can carry (see *Overhead*), from 1 to 100,000,000 | required |
+| `link=` | The link's whole speed, from 100 to 100,000,000 | required, unless there's `speed=` |
+| `jitter=` | The most that a piece or `playing` may be held up, from 0 to 60,000. Only with `link=` | 0 |
+| `speed=` | In place of `link=`: how much film alone the connection can carry, from 1 to 100,000,000 | |
 | `buffer=` | What the phone can hold, from 1 to 1,000,000,000 | required |
 | `delay=` | Wait at least this long to start, which can lower the peak | the shortest delay |
 | `frame=` | The next frame to play | 0 |
@@ -49,52 +53,76 @@ rates are in bytes a second. Frames are numbered from 0.
 **Playing.** A piece is the line `piece OFFSET SIZE CRC` and then that many bytes, at most 4,096. CRC
 is their CRC-32, in hex. The phone starts its clock when `playing` arrives, and plays the first frame
 `delay` later. Frame `n` plays `n * 1000 / fps` after frame 0, rounded down, and then leaves the
-buffer. A plan has no slack for jitter. To allow a second, a phone can start a second late, and name
-a buffer that's smaller than its own by two seconds at its speed, since `playing` may be late too.
+buffer.
 
-**Overhead.** A plan counts only the film's bytes, so a phone that names its link's whole speed can
-run dry. It has to leave room for TCP, for replies to its other commands, and for a header of up to
-34 bytes on each piece. There's up to one piece for each frame, and one more for each 4,096 bytes.
+**With `link=`,** a phone names its real link and its whole buffer, and allows for nothing itself.
+- A piece ends at the film's next multiple of 1,400 bytes, or at its end. The link carries one at a
+  time, and each costs its size plus 100 bytes. Other lines are taken to cost nothing.
+- A frame needs the whole of every piece up to the one with its last byte. A piece needs room for
+  its film bytes from when it leaves.
+- By the server's clock, a piece has crossed the link one jitter before a frame that needs it plays,
+  and a frame's room is only used again one jitter after it plays. If the server itself sends a
+  piece late, that uses up some of the jitter.
+- `peak` is the lowest whole link speed that would do, or 0 if there's nothing left to send. The
+  curve is steadiest in the link's bytes, though its points give offsets in the film. Its last point
+  is when the last piece must have crossed. With nothing to send, there's only the point at time 0.
+
+**With `speed=`,** a plan counts only the film's bytes, so a phone that names its link's whole speed
+can run dry. It has to leave room for TCP, for replies to its other commands, and for a header of up
+to 34 bytes on each piece. There's up to one piece for each frame, and one more for each 4,096 bytes.
+Nor is there slack for jitter. To allow a second, a phone can start a second late, and name a buffer
+that's smaller than its own by two seconds at its speed, since `playing` may be late too.
 
 **Pauses and outages.** The phone sends `play` again with `frame=` and `have=`, on the same
 connection or a new one, and gets a fresh plan. It does that after a pause, a lost connection, a bad
 checksum, a change of speed, running dry, or a piece that it has no room for, which means that
-`playing` was held up. Until the reply comes, it drops any piece that it has no room for. If the
-server falls over a second behind, it sends `stalled sent=OFFSET` and stops, and the phone carries
-on in the same way.
+`playing` was held up beyond its allowance. Until the reply comes, it drops any piece that it has no
+room for. If the server falls over a second behind, it sends `stalled sent=OFFSET` and stops, and
+the phone carries on in the same way.
 
 **Refusals.** `refused frame=N reason=too-slow` names the first frame that would fail, however long
-the viewer waited. More speed or more memory would get past it. The reason is `frame-too-large` if
-that frame alone is larger than the buffer.
+the viewer waited. The reason is `frame-too-large` if that frame alone is larger than the buffer.
+With `link=`, the line goes on with `needs-link=RATE needs-buffer=BYTES`. Each is the least value of
+that field at which the request, otherwise unchanged, would be accepted, or `none` if no value in its
+range would do.
 
 **Errors.** `error unknown-film` and `error bad-FIELD min=N max=N` leave the connection open.
 `bye bad-command`, `bye idle`, `bye full` and `bye shutting-down` close it.
 
 ## How sure it is
 
-**Proved,** for every film, speed, buffer and position:
+**Proved,** for every film, link, jitter, speed, buffer and position. With `link=`, a schedule is any
+way of sending those pieces over that link, with the jitter to spare at both ends.
 - *The delay.* The film can be played after the shortest delay, and no schedule can play it after a
   shorter one.
 - *Refusals.* If a film is refused, no schedule or delay could play it up to and including the frame
-  that's named, and one could play all the frames before that.
+  that's named, and one could play all the frames before that. With `link=`, the film is accepted
+  with the link or the buffer that the refusal gives, or with more, and never with less. `none`
+  means that no value in range is accepted.
 - *The plan.* A film that isn't refused always gets a plan. Its curve covers every frame by its
   playing time, and never exceeds the buffer or the speed. No schedule with that delay has a lower
-  peak, in whole bytes a second. It only speeds up where the buffer is full, and only slows down
-  where it runs empty. The curve is still checked on every call, and that check can't fail.
+  peak, in whole bytes a second. It only speeds up where there's no room for more, and only slows
+  down where a frame is just in time. The curve is still checked on every call, and that check can't
+  fail.
 - *The pieces.* Each is timed for the millisecond in which the curve begins its first byte, and fits
   in the buffer even if it arrives at once. From any piece up to a later one, they keep to the peak
   rate, give or take a millisecond. If they leave on time over a link of that rate, each frame's
   bytes have arrived when it plays. Pieces run out only at the end of the film.
+- *Jitter.* With `link=`, pieces end where they should, and fit even if the phone's clock is a jitter
+  late. If they leave on time over a link of the peak rate or more, each has crossed, with its 100
+  bytes, a jitter before any frame that needs it plays.
 - *Sending.* No piece of a plan is skipped or repeated, and `done` only follows the last. A piece is
   only sent when the clock has just shown that it's due, and at most a second late.
 - *Requests.* Once a `plan` or `play` line is parsed, it's only an error if the film is unknown or a
   number is out of range. Both commands use a plan that follows every field.
-- *Carrying on.* A film that was accepted is never refused from a later frame, at the same speed and
-  buffer, however little the phone has. All of the above holds for the new plan too.
+- *Carrying on.* A film that was accepted from its first byte is never refused from a later frame,
+  with the same link, jitter and buffer, however little the phone has. With `speed=`, it needn't
+  have been from its first byte. All of the above holds for the new plan too.
 
 **Where the proofs stop.** They don't cover running out of memory or processor time, or what the
-network does with a piece. They count only the film's bytes, and take the phone's clock to start
-with the server's. They say what may be sent, and not that the server gets round to it.
+network does with a piece. With `link=`, they count 100 bytes a piece and nothing for other lines.
+With `speed=`, they count only the film's bytes, and take the phone's clock to start with the
+server's. They say what may be sent, and not that the server gets round to it.
 
 **Only tested:**
 - That a request is answered, that pieces really leave on time, and that `pause` and a new `play`
@@ -102,7 +130,8 @@ with the server's. They say what may be sent, and not that the server gets round
   lost connections and changes of speed, and must never overflow or run dry.
 - That a new plan waits until earlier pieces and replies have reached the phone, so that the clocks
   do start together. It can't see a backlog in a proxy, or on a system that doesn't report one.
-- That the room which a phone keeps for jitter is enough.
+- That the room which a phone keeps for jitter with `speed=` is enough.
+- With `link=`, that each point is at a piece's edge, and that the last is when the last piece is due.
 - That the server catches up when it's a second behind, and says `stalled` a millisecond later.
 - The reading of commands and films' files, the words and numbers in replies, the made-up bytes and
   their checksums, how many pieces there are, the time limits and shutting down.
@@ -114,9 +143,10 @@ Turning a viewer away with `bye full` is left to the listener library, and isn't
 | In src/ | |
 |-|-|
 | `film`, `catalog`, `footage` | Frames, the folder of films, and their made-up bytes |
-| `viewing` | The shortest delay, or the refusal |
+| `transport` | What `link=` and `speed=` each count |
+| `viewing`, `remedy` | The shortest delay, or the refusal and what would be accepted |
 | `funnel`, `curve`, `plan` | The taut curve, and the check that makes it a plan |
 | `pacing`, `stream` | Cutting a plan into pieces, and sending them on time |
 | `protocol`, `talk`, `main` | The lines, a connection, and the server |
 | `proofs/` | The lemmas behind the claims |
-| `model.tests`, `player.tests`, `wire.tests` | A plain model of a phone, one that plays films, and its network |
+| `model.tests`, `link_model.tests`, `player.tests`, `wire.tests` | Two plain models of a phone, one that plays films, and its network |
