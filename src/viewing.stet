@@ -80,7 +80,7 @@ pub fn Viewing.floor(self, frame: Int) -> Position {
 
 // The position that there's room for until a frame has played.
 pub fn Viewing.ceiling(self, frame: Int) -> Position {
-  require 0 <= frame < @film.frame_count()
+  require @first_frame <= frame < @film.frame_count()
   spec limit = min(@film.start_of(frame) + @buffer, @film.size())
   claim result <= @position_of(limit)
   claim if @transport is :bytes { result == limit }
