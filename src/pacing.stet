@@ -9,7 +9,7 @@ part proofs/pacing
 import ./curve { Position, Time }
 import ./film { Offset }
 import ./plan { Plan }
-import ./viewing { piece_meets_frame }
+import ./viewing { piece_meets_frame, piece_spans }
 
 pub const max_piece_size = 4096
 
@@ -128,6 +128,11 @@ pub proof fn frames_arrive_in_time(plan: Plan, pieces: [Piece], rate: Int, i: In
   }
 
   floor_is_reached_in_time(plan, pieces, rate, i, frame)
+  if plan.viewing.transport is :pieces(_) {
+    // The piece's whole cost is below the frame's floor.
+    takes_its_cost(plan, pieces, i)
+    piece_meets_frame(plan.viewing, pieces[i].offset, frame)
+  }
 }
 
 // Finds the first frame that plays after the curve has gone past this offset.

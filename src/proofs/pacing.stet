@@ -51,6 +51,25 @@ proof fn whole_piece_is_safe(plan: Plan, offset: Offset, send_at: Time) {
   }
 }
 
+proof fn takes_its_cost(plan: Plan, pieces: [Piece], i: Int) {
+  spec viewing = plan.viewing
+
+  require are_first_pieces(plan, pieces), viewing.transport is :pieces(_), 0 <= i < pieces.size
+  decreases i
+
+  claim viewing.starts_piece(pieces[i].offset)
+  claim pieces[i].end() == viewing.piece_end(pieces[i].offset)
+  claim viewing.position_of(pieces[i].end()) - viewing.position_of(pieces[i].offset)
+    == pieces[i].size + 100
+
+  if i > 0 {
+    takes_its_cost(plan, pieces, i - 1)
+    piece_spans(viewing, pieces[i - 1].offset)
+  }
+
+  piece_spans(viewing, pieces[i].offset)
+}
+
 proof fn floor_is_reached_in_time(plan: Plan, pieces: [Piece], rate: Int, i: Int, frame: Int) {
   spec viewing = plan.viewing
 

@@ -2,7 +2,7 @@
 part of viewing
 
 // A piece takes the curve on by its cost.
-proof fn piece_spans(viewing: Viewing, offset: Offset) {
+pub proof fn piece_spans(viewing: Viewing, offset: Offset) {
   require viewing.transport is :pieces(_), viewing.starts_piece(offset)
 
   spec next = viewing.piece_end(offset)

@@ -188,6 +188,18 @@ proof fn gate_is_reachable(viewing: Viewing, delay: Delay, rate: Int, full: Int,
   prove viewing.keeps_up_between(rate, min(full, frame), frame)
 }
 
+proof fn bounds_are_in_the_film(viewing: Viewing, delay: Delay) {
+  claim every i, low in bounds(viewing, delay, :floor) {
+    low.offset <= viewing.position_of(viewing.film.size())
+  } by {
+    frames_are_in_order(viewing, viewing.first_frame + i, viewing.first_frame + i)
+  }
+
+  claim every i, high in bounds(viewing, delay, :ceiling) { viewing.have <= high.offset } by {
+    frames_are_in_order(viewing, viewing.first_frame + i, viewing.first_frame + i)
+  }
+}
+
 // The rate from any earlier ceiling to a floor is the most that a taut string ever needs. In the
 // same way, the rate from a floor to a ceiling is the least. The string's end counts as a ceiling.
 proof fn taut_string_goes_forward(viewing: Viewing, delay: Delay, corners: [Point]) {
@@ -196,6 +208,9 @@ proof fn taut_string_goes_forward(viewing: Viewing, delay: Delay, corners: [Poin
 
   (lows, highs) = (bounds(viewing, delay, :floor), bounds(viewing, delay, :ceiling))
   last = corners[corners.size - 1]
+
+  // No floor is above the end, and no ceiling is below the start.
+  bounds_are_in_the_film(viewing, delay)
   stays_taut(:ceiling, highs, highs + [last], corners)
   keeps_to_rate(:floor, lows, highs + [last], corners, 0, 1)
 }

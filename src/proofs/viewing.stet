@@ -67,6 +67,14 @@ proof fn room_decides(viewing: Viewing, rate: Rate, frame: Int, full: Int) {
       and (full > frame or viewing.ceiling(full) >= viewing.floor(frame)))
 
   least_room_decides(viewing, rate, frame, full)
+
+  // Of the ceilings that last until the frame is due, the first is the lowest.
+  prove every late in full..frame + 1 {
+    viewing.keeps_up_between(rate, late, frame) == (viewing.ceiling(late) >= viewing.floor(frame))
+      and viewing.ceiling(late) >= viewing.ceiling(full)
+  } by {
+    frames_are_in_order(viewing, full, late)
+  }
 }
 
 proof fn least_room_decides(viewing: Viewing, rate: Rate, frame: Int, end: Int) {
@@ -155,6 +163,10 @@ proof fn later_keeps_up(viewing: Viewing, later: Viewing, rate: Int, full: Int, 
   claim later.keeps_up_between(rate, full, frame)
 
   prove later.due_at(frame) - later.freed_at(full) == viewing.due_at(frame) - viewing.freed_at(full)
+
+  // There's no more to send between the two than there was.
+  prove later.floor(frame) - later.ceiling(full)
+    <= max(viewing.floor(frame) - viewing.ceiling(full), 0)
 }
 
 pub proof fn more_speed_helps(viewing: Viewing, rate: Int, faster: Int) {
