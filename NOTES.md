@@ -1,16 +1,15 @@
 # Notes
 
 ## Open questions
-- **Is it all right that half as many viewers fit?** With jitter a curve can have two corners a
-  frame, so each viewer's allowance of memory has doubled. With a film of 1,000,000 frames, a 24 GB
-  machine now has under 400 places. Few films bend that often, so the old allowance could be kept,
-  but then a viewer who had a place might get `bye full` on asking for a plan.
-- **May `peak` be under 100 with `link=`?** It's taken to be the lowest whole speed that would do,
-  even where `link=` can't name one that low. `needs-link=` is always in range.
+- **Is it right that a hold goes quiet when the phone is full?** The ticket has all the remaining
+  pieces go on, and then `done`. But a paused phone frees no room, so that would break rule 2 unless
+  the rest of the film fits in its buffer, as it does in all the ticket's cases. So a hold stops
+  before the first piece that wouldn't fit. No line says so, since the ticket gives none.
 
 ## Rules that must always hold
 1. My film never runs dry: the plan has all of each frame on my phone by the time that it plays.
-2. My phone never overflows: the plan never has it hold more than the buffer that I named.
+2. My phone never overflows: the plan never has it hold more than the buffer that I named. That
+   goes for a hold too, in which no frame leaves the buffer.
 3. The plan never needs more than my speed, and no other schedule has a lower peak rate.
 4. I'm told the shortest starting delay that my connection permits.
 5. I'm only refused a film that no schedule could play, and I'm told the first frame that would fail.
@@ -21,6 +20,11 @@
 9. With the link or the buffer that a refusal gives, I'm accepted, and with less I'm not.
 10. A film that I'm accepted for from its first byte is never refused later on, with the same link,
     jitter and buffer.
+11. During a hold, no piece comes sooner than planned, and I still get bytes once, in order and with
+    a checksum.
+12. If I never send `hold`, nothing about holds changes how I'm served.
+13. With `speed=`, a plan's last point is when the last frame plays, even if the final frames are
+    empty or there's nothing left to send.
 
 ## Other rules
 - Films are read once, at the start. A bad file or name stops the server, with exit code 1.
@@ -36,6 +40,12 @@
 - With `link=`, a piece that the phone has part of is sent from `have`, and still costs 100 more.
 - With `link=`, a frame that fits in the buffer but whose pieces don't is refused as `too-slow`, with
   `needs-link=none`.
+- With `link=`, `peak` may be under 100, though `link=` can't be. `needs-link=` is always in range.
+- A hold never cuts a piece to fill the last of the buffer.
+- A hold that has filled the phone is still a hold, so `hold` and `pause` are answered with `sent=`.
+  But nothing is being sent, so a minute's silence closes the connection.
+- The latest `hold` says how much room there is, whether its frame is earlier or later. If it makes
+  room for a piece that's over a second overdue, `stalled` follows its reply.
 - A server that's up to a second behind sends the late pieces at once, so it briefly exceeds the peak.
 - Other commands are answered between pieces. The plan leaves no room for their replies.
 - An unknown, repeated or missing field is a bad command, as is a value that isn't a 64-bit number.
