@@ -102,8 +102,9 @@ way of sending those pieces over that link, with the jitter to spare at both end
 - *The plan.* A film that isn't refused always gets a plan. Its curve covers every frame by its
   playing time, and never exceeds the buffer or the speed. No schedule with that delay has a lower
   peak, in whole bytes a second. It only speeds up where there's no room for more, and only slows
-  down where a frame is just in time. The curve is still checked on every call, and that check can't
-  fail.
+  down where a frame is just in time. With `speed=`, its last point is when the last frame plays,
+  even if the final frames are empty or there's nothing left to send. The curve is still checked on
+  every call, and that check can't fail.
 - *The pieces.* Each is timed for the millisecond in which the curve begins its first byte, and fits
   in the buffer even if it arrives at once. From any piece up to a later one, they keep to the peak
   rate, give or take a millisecond. If they leave on time over a link of that rate, each frame's

@@ -15,6 +15,8 @@ fn with_server(scenario: fn()) {
     files: [
       ("films/a.film", "fps 1\n1400 1400 4200 1400\n"),
       ("films/b.film", "fps 2\n1000 1000 1000\n"),
+      ("films/c.film", "fps 1\n1000 1000 0 0\n"),
+      ("films/d.film", "fps 1\n" + "1400 ".repeat(6)),
       ("films/lagos-chase.film", lagos_chase.utf8_lossy()),
     ],
     scenario,
@@ -53,6 +55,17 @@ test "the same film is planned as before with `speed=`" {
   })
 }
 
+test "with `speed=`, the last point is when the last frame plays, though the film came sooner" {
+  (request, summary, points) = each(
+    ("c speed=1000 buffer=2000", "shortest=1000 delay=1000 peak=1000", "0 0,2000 2000,4000 2000"),
+    ("d speed=1400 buffer=8400 frame=1 have=8400", "shortest=0 delay=0 peak=0", "0 8400,4000 8400"),
+  )
+  lines = points.split(',').map(point => "point {point}\n")
+  with_server(() => {
+    expect ask("plan {request}") == "plan {summary} points={lines.size}\n" + lines.join("")
+  })
+}
+
 test "a link's refusal says what link or buffer would do" {
   command = each("plan", "play")
   (request, frame, reason, link, buffer) = each(
@@ -77,7 +90,7 @@ test "a link's refusal says what link or buffer would do" {
 
 test "the link and then the jitter are checked where the speed is" {
   (request, error) = each(
-    ("c link=99 jitter=60001 buffer=0", "unknown-film"),
+    ("z link=99 jitter=60001 buffer=0", "unknown-film"),
     ("a link=99 jitter=60001 buffer=0", "bad-link min=100 max=100000000"),
     ("a link=100000001 buffer=5600", "bad-link min=100 max=100000000"),
     ("a link=100 jitter=60001 buffer=0", "bad-jitter min=0 max=60000"),

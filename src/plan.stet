@@ -18,6 +18,11 @@ pub type Plan {
   claim is_safe_throughout(@viewing, @delay, @curve)
   claim @curve.end().offset == @viewing.position_of(@viewing.film.size())
 
+  // With `speed=`, it ends as the last frame plays, even if all of the film has come before then.
+  claim if @viewing.transport is :bytes {
+    @curve.end().time == @delay + @viewing.time_of(@viewing.film.frame_count() - 1)
+  }
+
   // It keeps within its peak rate, and no schedule with this delay keeps within a lower one.
   claim @curve.is_within_rate(@peak_rate)
   claim @peak_rate == 0 or every schedule: List<Int> {

@@ -68,6 +68,7 @@ test "a simulated phone plays the plan, and nothing slower" (case: Case, wanted:
     expect case.sizes[frame] <= held <= case.buffer
   }
 
+  expect plan.curve.end().time == plan.delay + model.time_of(case.sizes.size - 1)
   expect model.first_late_frame(plan.peak_rate, plan.delay) is none
   expect plan.peak_rate == 0 or model.first_late_frame(plan.peak_rate - 1, plan.delay) is not none
 }

@@ -53,11 +53,15 @@ spec fn has_bounds_before(
 }
 
 // Whether the string is taut, from what the phone has to the end of the film as a frame is due.
+// With `speed=`, that's the last frame.
 spec fn is_taut_string(viewing: Viewing, delay: Delay, corners: [Point]) -> Bool {
   is_steadiest(viewing, delay, corners)
     and corners[0] == Point { time: 0, offset: viewing.have }
     and corners[corners.size - 1].offset == viewing.position_of(viewing.film.size())
     and (corners.size == 1 or bounds(viewing, delay, :floor).has(corners[corners.size - 1]))
+    and if viewing.transport is :bytes {
+      corners[corners.size - 1].time == delay + viewing.time_of(viewing.film.frame_count() - 1)
+    }
 }
 
 proof fn is_bound(viewing: Viewing, delay: Delay, side: Side, frame: Int) {
@@ -140,9 +144,11 @@ proof fn string_is_finished(
   rest_are_cleared(viewing, delay, :ceiling, highs, full, corners)
 }
 
-// Whether the frames before this one need all that's left of the film.
+// Whether the frames before this one need all that's left of the film. With `speed=`, they have to
+// be all of its frames.
 spec fn ends_before(viewing: Viewing, end: Int) -> Bool {
   viewing.first_frame <= end <= viewing.film.frame_count()
+    and (viewing.transport is :pieces(_) or end == viewing.film.frame_count())
     and viewing.position_of(viewing.film.size())
       == if end == viewing.first_frame { viewing.have } else { viewing.floor(end - 1) }
 }
