@@ -318,6 +318,10 @@ test "a line that isn't a command closes the connection" {
     "plan chase link=3000 speed=3000 buffer=5600",
     "plan chase speed=3000 jitter=0 buffer=5600",
     "play chase link=3000 jitter=1 jitter=1 buffer=5600",
+    "hold",
+    "hold frame=1 have=0",
+    "hold frame=1 frame=1",
+    "hold frame=next",
   )
   with_server(() => {
     reply = write_bytes("phone", "{line}\nfilms\n", 1s)

@@ -11,7 +11,13 @@ import ./viewing { Buffer, Delay, Refusal, Speed, Viewing, max_buffer, max_delay
 pub const max_line_size = 256
 const sizes_per_reply = 1000
 
-pub type Command = films | sizes(name: Text, frame: Int) | plan(Request) | play(Request) | pause
+pub type Command =
+  | films
+  | sizes(name: Text, frame: Int)
+  | plan(Request)
+  | play(Request)
+  | pause
+  | hold(frame: Int)
 
 // What a viewer asked for, before its numbers have been checked.
 pub data Request { name: Text, capacity: Capacity, buffer: Int, delay: Int, frame: Int, have: Int? }
@@ -36,6 +42,10 @@ pub fn parse_command(line: [u8]) -> Command? {
     ["plan", name, ..] => :plan(try parse_request(name, words[2..]))
     ["play", name, ..] => :play(try parse_request(name, words[2..]))
     ["pause"] => :pause
+    ["hold", ..] => {
+      fields = try parse_fields(words[1..], ["frame"])
+      :hold(try fields.get("frame"))
+    }
     else => none
   }
 }
@@ -144,9 +154,9 @@ fn check_capacity(capacity: Capacity) -> (Speed, Transport) fails Problem {
   }
 }
 
-fn check_frame(film: Film, frame: Int) fails Problem {
-  if not (0 <= frame < film.frame_count()) {
-    fail :out_of_range("frame", 0, film.frame_count() - 1)
+pub fn check_frame(film: Film, frame: Int, earliest: Int = 0) fails Problem {
+  if not (earliest <= frame < film.frame_count()) {
+    fail :out_of_range("frame", earliest, film.frame_count() - 1)
   }
 }
 
@@ -193,6 +203,10 @@ pub fn done_line(sent: Offset) -> Text { "done sent={sent}\n" }
 
 pub fn paused_line(sent: Offset?) -> Text {
   if sent is some(offset) { "paused sent={offset}\n" } else { "paused\n" }
+}
+
+pub fn holding_line(sent: Offset?) -> Text {
+  if sent is some(offset) { "holding sent={offset}\n" } else { "holding\n" }
 }
 
 pub fn stalled_line(sent: Offset) -> Text { "stalled sent={sent}\n" }

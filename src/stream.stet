@@ -6,17 +6,23 @@ import ./film { Offset }
 import ./footage { Footage }
 import ./pacing { Piece }
 import ./plan { Plan }
-import ./protocol { max_line_size }
+import ./protocol { Problem, max_line_size }
 
 const max_lateness = 1s
 const backlog_check_interval = 10ms
 const max_backlog_stall = 60s
 const never_woken = tasks.Notify.new()  // Only the viewer and the clock end a stream's waits.
 
-pub type Stream { plan: Plan, footage: Footage, started: MonotonicTime, pub readonly sent: Offset }
+pub type Stream {
+  plan: Plan,
+  footage: Footage,
+  started: MonotonicTime,
+  pub readonly sent: Offset,
+  held_at: Int? = none,  // During a hold, this is the frame that's next to play.
+}
   claim @plan.viewing.have <= @sent <= @plan.viewing.film.size()
 
-pub type Progress = has_command | ended
+pub type Progress = has_command | phone_is_full | ended
 
 // Waits until all that's been sent has reached the phone. The phone's clock starts when `playing`
 // arrives, so if that line waited behind a backlog, the pieces would be early and overflow it.
@@ -43,6 +49,12 @@ pub fn Stream.new(take plan: Plan, footage: Footage) -> Stream {
   Stream { sent: plan.viewing.have, plan, footage, started: Clock.monotonic() }
 }
 
+// The viewer has paused before this frame, and wants the film to keep coming.
+pub fn Stream.hold(edit self, frame: Int) fails Problem {
+  protocol.check_frame(@plan.viewing.film.value, frame, earliest: @plan.viewing.first_frame)
+  @held_at = frame
+}
+
 pub fn Stream.send_until_command(edit self, edit connection: listener.Connection) -> Progress {
   claim identical(@plan, old @plan) and @started == old @started
 
@@ -64,6 +76,8 @@ pub fn Stream.send_until_command(edit self, edit connection: listener.Connection
 
   while pacing.piece_at(@plan, @sent) is some(piece) {
     invariant is_sent_up_to(@sent, old @sent)
+
+    if not @has_room_for(piece) { return :phone_is_full }
 
     connection.flush()
     connection.mark_idle()  // A shutdown can end the stream between any two pieces.
@@ -90,6 +104,12 @@ pub fn Stream.send_until_command(edit self, edit connection: listener.Connection
 
   connection.send(protocol.done_line(@sent))
   :ended
+}
+
+// The plan counts on frames leaving the buffer as they play, but during a hold none does.
+fn Stream.has_room_for(self, piece: Piece) -> Bool {
+  frame = @held_at else return true
+  piece.end() - @plan.viewing.film.start_of(frame) <= @plan.viewing.buffer
 }
 
 // Whether this is where the latest piece ended, or else where the sending was to start.

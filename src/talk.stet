@@ -64,8 +64,18 @@ pub fn handle_connection(edit connection: listener.Connection, films: Catalog) {
       :plan(request) => send_plan(edit connection, films, request)
       :play(request) => playing = start_stream(edit connection, films, request)
       :pause => connection.send(protocol.paused_line(playing.take()?.sent))
+      :hold(frame) => connection.send(hold(edit playing, frame))
     }
   }
+}
+
+// Returns the reply.
+fn hold(edit playing: Stream?, frame: Int) -> Text {
+  if edit playing is some(stream) {
+    stream.hold(frame) catch problem { return protocol.problem_line(problem) }
+  }
+
+  protocol.holding_line(playing?.sent)
 }
 
 fn send_plan(edit connection: listener.Connection, films: Catalog, request: Request) {

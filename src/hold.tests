@@ -1,0 +1,180 @@
+// A viewer pauses with `hold`. These tests see each piece in the millisecond that it leaves.
+import fake_net
+import ./film { Film }
+import ./wire { Arrived, Message, Tally, Wire, with_film }
+
+with fake_net, Arrived = Tally {}
+
+// `started` is when the latest `playing` came.
+unique type Viewer { wire: Wire, started: MonotonicTime }
+
+// The film has six frames of 1,400 bytes, at one a second.
+fn with_viewer(scenario: fn(edit Viewer)) {
+  with_film(Frozen.of(Film(1, List.filled(6, 1400))), 5000, () => {
+    var viewer = Viewer { wire: Wire(), started: Clock.monotonic() }
+    scenario(edit viewer)
+  })
+}
+
+// Returns the reply, which has to be the next thing that comes.
+fn Viewer.ask(edit self, command: Str) -> Text {
+  @wire.send(command)
+  some(:line(reply)) = @wire.next(1ms) else panic("there's no reply")
+  if reply.starts_with("playing ") { @started = Clock.monotonic() }
+  reply
+}
+
+// Returns all that comes until this many milliseconds after `playing`, and when it came.
+fn Viewer.listen_until(edit self, time: Int) -> List<(Int, Message)> {
+  var heard = List<(Int, Message)>()
+  while @wire.next(@started + 1ms * time - Clock.monotonic()) is some(message) {
+    heard.push(((Clock.monotonic() - @started).ms(), message))
+  }
+
+  heard
+}
+
+// These frames' pieces, each at its time in a plan that sends one a second from frame 0.
+fn pieces(frames: [Int]) -> List<(Int, Message)> {
+  frames.map(frame => (1000 * frame, Message.piece(1400 * frame, 1400)))
+}
+
+fn done_at(time: Int) -> List<(Int, Message)> { [(time, :line("done sent=8400"))] }
+
+// The scenario starts as the viewer has held at frame 1, at 1500 ms.
+fn with_hold(buffer: Int, scenario: fn(edit Viewer)) {
+  (capacity, peak) = each(("link=1500", 1500), ("speed=1400", 1400))
+  with_viewer(viewer => {
+    expect viewer.ask("play film {capacity} buffer={buffer}")
+      == "playing shortest=1000 delay=1000 peak={peak} from=0"
+    expect viewer.listen_until(1500) == pieces([0, 1])
+    expect viewer.ask("hold frame=1") == "holding sent=2800"
+    scenario(edit viewer)
+  })
+}
+
+// With 7,000 bytes, the rest of the film only just fits.
+test "the film keeps coming during a hold, at the plan's times" {
+  with_hold(buffer: each(8400, 7000), viewer => {
+    expect viewer.listen_until(9000) == pieces([2, 3, 4, 5]) + done_at(5000)
+    expect viewer.ask("hold frame=1") == "holding"
+    expect viewer.ask("play film link=1500 buffer=8400 frame=1 have=8400")
+      == "playing shortest=0 delay=0 peak=0 from=8400"
+    expect viewer.listen_until(9000) == done_at(0)
+  })
+}
+
+test "another hold is answered in the same way, and the pieces go on" {
+  with_hold(buffer: 8400, viewer => {
+    expect viewer.listen_until(2500) == pieces([2])
+    expect viewer.ask("hold frame=1") == "holding sent=4200"
+    expect viewer.listen_until(9000) == pieces([3, 4, 5]) + done_at(5000)
+  })
+}
+
+test "a pause ends a hold, and another hold doesn't bring the film back" {
+  with_hold(buffer: 8400, viewer => {
+    expect viewer.listen_until(3500) == pieces([2, 3])
+    expect viewer.ask("pause") == "paused sent=5600"
+    expect viewer.listen_until(4200).is_empty()
+    expect viewer.ask("hold frame=1") == "holding"
+    expect viewer.listen_until(30_000).is_empty()
+  })
+}
+
+test "a play ends a hold, and is planned from what the phone has" {
+  with_hold(buffer: 8400, viewer => {
+    expect viewer.listen_until(3500) == pieces([2, 3])
+    expect viewer.ask("play film link=1500 buffer=8400 frame=1 have=5600")
+      == "playing shortest=0 delay=0 peak=750 from=5600"
+    expect viewer.listen_until(9000)
+      == [(0, :piece(5600, 1400)), (2000, :piece(7000, 1400)), (2000, :line("done sent=8400"))]
+  })
+}
+
+test "a hold's frame runs from the play's first to the film's last" {
+  (frame, reply) = each(
+    (-1, "error bad-frame min=2 max=5"),
+    (1, "error bad-frame min=2 max=5"),
+    (2, "holding sent=4200"),
+    (5, "holding sent=4200"),
+    (6, "error bad-frame min=2 max=5"),
+  )
+  with_viewer(viewer => {
+    _ = viewer.ask("play film link=1500 buffer=8400 frame=2")
+    expect viewer.listen_until(500) == [(0, :piece(2800, 1400))]
+    expect viewer.ask("hold frame={frame}") == reply
+    expect viewer.listen_until(9000) == [
+      (1000, :piece(4200, 1400)),
+      (2000, :piece(5600, 1400)),
+      (3000, :piece(7000, 1400)),
+      (3000, :line("done sent=8400")),
+    ]
+  })
+}
+
+test "if nothing is being sent, any frame is held, and that doesn't affect a later play" {
+  frame = each(99, 0, -1)
+  with_viewer(viewer => {
+    expect viewer.ask("hold frame={frame}") == "holding"
+    _ = viewer.ask("play film link=1500 buffer=1400")
+    expect viewer.listen_until(9000) == pieces([0, 1, 2, 3, 4, 5]) + done_at(5000)
+  })
+}
+
+test "a hold stops before the first piece that the phone has no room for" {
+  (buffer, frames) =
+    each<(Int, List<Int>)>((1400, []), (4199, [2]), (4200, [2, 3]), (6999, [2, 3, 4]))
+  sent = 2800 + 1400 * frames.size
+  with_hold(buffer, viewer => {
+    expect viewer.listen_until(30_000) == pieces(frames)
+    expect viewer.ask("hold frame=1") == "holding sent={sent}"
+    expect viewer.ask("hold frame=6") == "error bad-frame min=0 max=5"
+    expect viewer.ask("sizes film frame=5") == "sizes 1400"
+    expect viewer.listen_until(60_000).is_empty()
+    expect viewer.ask("pause") == "paused sent={sent}"
+  })
+}
+
+test "a phone that a hold has filled gets the rest of the film when it plays on" {
+  with_hold(buffer: 4200, viewer => {
+    expect viewer.listen_until(30_000) == pieces([2, 3])
+    expect viewer.ask("play film link=1500 buffer=4200 frame=1 have=5600")
+      == "playing shortest=0 delay=0 peak=750 from=5600"
+    expect viewer.listen_until(9000)
+      == [(0, :piece(5600, 1400)), (2000, :piece(7000, 1400)), (2000, :line("done sent=8400"))]
+  })
+}
+
+test "the latest hold says how much room there is" {
+  (frame, frames) = each<(Int, List<Int>)>((0, []), (2, [3, 4]))
+  with_hold(buffer: 4200, viewer => {
+    expect viewer.listen_until(2500) == pieces([2])
+    expect viewer.ask("hold frame={frame}") == "holding sent=4200"
+    expect viewer.listen_until(30_000) == pieces(frames)
+  })
+}
+
+test "a piece that a later hold makes room for isn't sent early, or over a second late" {
+  (time, heard) = each(
+    (3500, (4000, Message.piece(5600, 1400))),
+    (5000, (5000, Message.piece(5600, 1400))),
+    (5001, (5001, Message.line("stalled sent=5600"))),
+  )
+  with_hold(buffer: 4200, viewer => {
+    expect viewer.listen_until(time) == pieces([2, 3])
+    expect viewer.ask("hold frame=2") == "holding sent=5600"
+    expect viewer.listen_until(30_000) == [heard]
+  })
+}
+
+test "a viewer may be silent during a hold, until a minute after their phone is full" {
+  with_viewer(viewer => {
+    _ = viewer.ask("play film link=1500 buffer=4200 delay=300000")
+    expect viewer.listen_until(1) == pieces([0])
+    expect viewer.ask("hold frame=0") == "holding sent=1400"
+    expect viewer.listen_until(259_000)
+      == [(100_000, :piece(1400, 1400)), (200_000, :piece(2800, 1400))]
+    expect viewer.wire.next(2s) == :line("bye idle")
+  })
+}
