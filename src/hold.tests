@@ -1,6 +1,8 @@
 // A viewer pauses with `hold`. These tests see each piece in the millisecond that it leaves.
 import fake_net
 import ./film { Film }
+import ./link_model { LinkCase }
+import ./model { Model }
 import ./wire { Arrived, Message, Tally, Wire, with_film }
 
 with fake_net, Arrived = Tally {}
@@ -8,10 +10,12 @@ with fake_net, Arrived = Tally {}
 // `started` is when the latest `playing` came.
 unique type Viewer { wire: Wire, started: MonotonicTime }
 
+fn Viewer.new() -> Viewer { Viewer { wire: Wire(), started: Clock.monotonic() } }
+
 // The film has six frames of 1,400 bytes, at one a second.
 fn with_viewer(scenario: fn(edit Viewer)) {
   with_film(Frozen.of(Film(1, List.filled(6, 1400))), 5000, () => {
-    var viewer = Viewer { wire: Wire(), started: Clock.monotonic() }
+    var viewer = Viewer()
     scenario(edit viewer)
   })
 }
@@ -177,4 +181,60 @@ test "a viewer may be silent during a hold, until a minute after their phone is 
       == [(100_000, :piece(1400, 1400)), (200_000, :piece(2800, 1400))]
     expect viewer.wire.next(2s) == :line("bye idle")
   })
+}
+
+// Plays the film on one connection to its end, and then on another that holds after `played`
+// frames. The second has to get the same pieces at the same times, for just as long as they fit.
+fn compare_with_playing_on(phone: Model, capacity: Str, played: Int) {
+  Model { sizes, buffer, frame, have, .. } = phone
+  play = "play film {capacity} buffer={buffer} frame={frame} have={have}"
+  held = frame + played % (sizes.size - frame)
+  with_film(phone.viewing().film, 5000, () => {
+    var viewer = Viewer()
+    reply = viewer.ask(play)
+    ["playing", _, delay_field, ..] = reply.words().list() else return
+    delay = delay_field.trim_prefix("delay=").to_int() else panic("there's no delay")
+    end_time = delay + phone.time_of(sizes.size)
+    planned = viewer.listen_until(end_time)
+
+    viewer = Viewer()
+    expect viewer.ask(play) == reply
+
+    // The viewer pauses in the last millisecond before the frame would play.
+    var heard = viewer.listen_until(delay + phone.time_of(held) - 1)
+    viewer.wire.send("hold frame={held}")
+    heard += viewer.listen_until(end_time)
+    at = heard.find_where(((_, message)) => message is :line(line) and line.starts_with("holding"))
+      else panic("there's no reply")
+    (_, answer) = heard.remove(at)
+    expect answer == :line(match heard[..at].last()?.1 {
+      some(:line(_)) => "holding"
+      some(:piece(offset, size)) => "holding sent={offset + size}"
+      none => "holding sent={have}"
+    })
+
+    // With no delay, pieces that count on the frame's room can leave before the hold is read.
+    overflow = planned.find_where(((_, message)) => {
+      message is :piece(offset, size) and offset + size - phone.start_of(held) > buffer
+    }) else planned.size
+
+    expect heard == planned[..if delay == 0 { max(overflow, at) } else { overflow }]
+  })
+}
+
+type Played = Int where 0 <= it <= 15
+
+test "on a link, a hold brings every planned piece that fits, on time, and no other" (
+  case: LinkCase,
+  played: Played,
+) {
+  model = case.model()
+  compare_with_playing_on(model.phone, "link={case.link()} jitter={model.jitter}", played)
+}
+
+test "with `speed=`, a hold brings every planned piece that fits, on time, and no other" (
+  case: LinkCase,
+  played: Played,
+) {
+  compare_with_playing_on(case.model().phone, "speed={case.link()}", played)
 }

@@ -227,6 +227,21 @@ test "one viewer's pause doesn't stop another's film" {
   })
 }
 
+test "one viewer's hold doesn't limit another's film" {
+  with_server(() => {
+    phones = tasks.map([("watching", ""), ("holding", "hold frame=0\n")], ((name, then)) => {
+      var phone = Phone(name)
+      phone.send("play chase speed=2000 buffer=8000\n{then}", listen_for: 10s)
+      phone
+    })
+
+    (watching, holding) = (phones[0], phones[1])
+    expect watching.film == Footage("chase").read(0, 16_000)
+    expect holding.film == Footage("chase").read(0, 8000)
+    expect holding.lines[1..] == ["holding sent=4000"]
+  })
+}
+
 test "a pause stops the film, and it's replanned from what the phone has" {
   with_server(() => {
     var phone = Phone("phone")
@@ -350,6 +365,18 @@ test "a silent viewer is disconnected after a minute, even in a pause" {
 test "a shutdown doesn't wait for an idle viewer" {
   with_server(() => {
     _ = send("phone", "films\n")
+    since = checkpoint()
+    send_sigterm()
+    expect since.exit_codes() == [0]
+    expect checkpoint().at - since.at < 1000
+    expect send("phone", "") == "bye shutting-down\n"
+  })
+}
+
+test "a shutdown doesn't wait for a hold that has filled the phone" {
+  with_server(() => {
+    var phone = Phone("phone")
+    phone.send("play chase speed=2000 buffer=8000\nhold frame=0\n", listen_for: 10s)
     since = checkpoint()
     send_sigterm()
     expect since.exit_codes() == [0]
