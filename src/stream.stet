@@ -21,6 +21,9 @@ pub type Stream {
   held_at: Int? = none,  // During a hold, this is the frame that's next to play.
 }
   claim @plan.viewing.have <= @sent <= @plan.viewing.film.size()
+  claim if @held_at is some(frame) {
+    @plan.viewing.first_frame <= frame < @plan.viewing.film.frame_count()
+  }
 
 pub type Progress = has_command | phone_is_full | ended
 
@@ -45,18 +48,26 @@ pub fn wait_for_backlog(edit connection: listener.Connection) {
 // The plan's clock starts now.
 pub fn Stream.new(take plan: Plan, footage: Footage) -> Stream {
   claim identical(result.plan, plan) and result.sent == plan.viewing.have
+  claim result.held_at is none
 
   Stream { sent: plan.viewing.have, plan, footage, started: Clock.monotonic() }
 }
 
 // The viewer has paused before this frame, and wants the film to keep coming.
 pub fn Stream.hold(edit self, frame: Int) fails Problem {
+  spec viewing = old @plan.viewing
+  claim succeeds == (viewing.first_frame <= frame < viewing.film.frame_count())
+
+  // The plan, its clock and what's been sent all stay as they were.
+  claim if succeeds { identical(self, Stream { ..old self, held_at: frame }) }
+  claim if fails { identical(self, old self) }
+
   protocol.check_frame(@plan.viewing.film.value, frame, earliest: @plan.viewing.first_frame)
   @held_at = frame
 }
 
 pub fn Stream.send_until_command(edit self, edit connection: listener.Connection) -> Progress {
-  claim identical(@plan, old @plan) and @started == old @started
+  claim identical(@plan, old @plan) and @started == old @started and @held_at == old @held_at
 
   // Each piece is the plan's, and the clock has just shown that it's due and at most a second late.
   claim before protocol.piece_message(offset, bytes) {
@@ -72,6 +83,20 @@ pub fn Stream.send_until_command(edit self, edit connection: listener.Connection
   claim if succeeds { is_sent_up_to(@sent, old @sent) }
   claim before protocol.done_line(sent) {
     is_sent_up_to(sent, old @sent) and sent == (old @plan).viewing.film.size()
+  }
+
+  // A phone that has stopped at a frame is never sent more than its buffer can hold.
+  claim before protocol.piece_message(offset, bytes) {
+    if old @held_at is some(frame) {
+      offset + bytes.size <= (old @plan).viewing.film.start_of(frame) + (old @plan).viewing.buffer
+    }
+  }
+
+  // A piece is only kept back for lack of room during a hold, and only if it wouldn't fit.
+  claim if succeeds and result is :phone_is_full {
+    @held_at is some(frame)
+      and pacing.piece_at(@plan, @sent) is some(next)
+      and next.end() > @plan.viewing.film.start_of(frame) + @plan.viewing.buffer
   }
 
   while pacing.piece_at(@plan, @sent) is some(piece) {

@@ -44,6 +44,11 @@ pub fn handle_connection(edit connection: listener.Connection, films: Catalog) {
     last protocol.parse_command returned some(:play(request)) and request.is_met_by(films, plan)
   }
 
+  // A film is only held at the viewer's word, and at the frame that they named.
+  claim before Stream.hold(_, frame) {
+    last protocol.parse_command returned some(:hold(named)) and frame == named
+  }
+
   var playing: Stream? = none
   loop {
     if edit playing is some(stream) and stream.send_until_command(edit connection) is :ended {
