@@ -26,13 +26,14 @@ fn main() {
     else panic("the server didn't start")
   if Exec.stream(server, :output)?.next() is none { panic("the server didn't start") }
 
-  _ = tasks.map_index(viewer_count + 3, i => {
+  _ = tasks.map_index(viewer_count + 4, i => {
     socket = net.connect("127.0.0.1", port)
     var connection = listener.wrap_outgoing(socket.id(), 60s)
     match i {
       0 => try_largest_films(edit connection)
       1 => watch_behind_backlog(edit connection)
       2 => try_largest_links(edit connection)
+      3 => fill_during_hold(edit connection)
       else => watch_short_film(edit connection)
     }
   })
@@ -83,13 +84,15 @@ fn try_largest_links(edit connection: Connection) {
   if Clock.monotonic() - started > 10s { panic("the largest film took too long on a link") }
 
   // Each piece has to wait for room, so the curve has two corners for each frame. One such plan is
-  // still being played while another is made.
+  // still being held while another is made.
   fields = "steps link=3000 jitter=250 buffer=1400"
   connection.send("play {fields} delay=1000000000\n")
   expect_line(edit connection, "playing shortest=750 delay=1000000000 peak=3000 from=0")
   _ = read_line(edit connection)
   _ = connection.read_exact(1400)
-  connection.send("plan {fields}\n")
+  connection.send("hold frame={most_frames}\nhold frame={most_frames - 1}\nplan {fields}\n")
+  expect_line(edit connection, "error bad-frame min=0 max=999999")
+  expect_line(edit connection, "holding sent=1400")
   expect_line(edit connection, "plan shortest=750 delay=750 peak=3000 points=2000000")
   for _ in 1..2 * most_frames { _ = read_line(edit connection) }
   expect_line(edit connection, "point 999999500 1400000000")
@@ -117,6 +120,29 @@ fn watch_behind_backlog(edit connection: Connection) {
   for _ in 0..backlog_pages { _ = connection.read_line(10_000) }
   expect_line(edit connection, "playing shortest=40 delay=40 peak=25000 from=0")
   _ = receive_pieces(edit connection, 0, started)
+}
+
+// The viewer holds at once, so eight frames come and then no more. If a busy machine stalls the
+// server, they start again.
+fn fill_during_hold(edit connection: Connection) {
+  start = "play short speed=25000 buffer=8000\nhold frame=0\n"
+  connection.send(start)
+  var have = 0
+  while have < 8000 {
+    line = read_line(edit connection)
+    if line == "stalled sent={have}" {
+      connection.send(start)
+      have = 0
+    } else if line.starts_with("piece {have} {short_frame_size} ") {
+      have += connection.read_exact(short_frame_size).size
+    } else if line.cut(' ').0 is not "playing" | "holding" {
+      panic("got {line} during a hold")
+    }
+  }
+
+  _ = tasks.sleep(500ms)
+  connection.send("pause\n")
+  expect_line(edit connection, "paused sent=8000")
 }
 
 // Returns how much of the film has come. A busy machine may stall the server before the end.
