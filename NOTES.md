@@ -22,8 +22,7 @@
     jitter and buffer.
 11. During a hold, no piece comes sooner than planned, and I still get bytes once, in order and with
     a checksum.
-12. If I never send `hold`, nothing about holds changes how I'm served.
-13. With `speed=`, a plan's last point is when the last frame plays, even if the final frames are
+12. With `speed=`, a plan's last point is when the last frame plays, even if the final frames are
     empty or there's nothing left to send.
 
 ## Other rules

@@ -39,6 +39,7 @@ rates are in bytes a second. Frames are numbered from 0.
 | `plan NAME FIELDS` | `plan shortest=MS delay=MS peak=RATE points=COUNT`, then `point MS OFFSET` for each corner of the curve |
 | `play NAME FIELDS` | `playing shortest=MS delay=MS peak=RATE from=OFFSET`, then the pieces, then `done sent=OFFSET` |
 | `pause` | `paused sent=OFFSET`, or `paused` if nothing was being sent. No piece follows it |
+| `hold frame=N` | `holding sent=OFFSET`, or `holding` if nothing is being sent. The pieces go on while they fit |
 
 | Field | Meaning | Default |
 |-|-|-|
@@ -80,6 +81,14 @@ checksum, a change of speed, running dry, or a piece that it has no room for, wh
 room for. If the server falls over a second behind, it sends `stalled sent=OFFSET` and stops, and
 the phone carries on in the same way.
 
+**Holding.** `hold frame=N` says that the viewer has paused with frame N next to play, and wants the
+film to keep coming. N runs from the `play`'s first frame to the film's last, and any other number
+gets `error bad-frame` and changes nothing. The remaining pieces go on at their planned times, and
+`done` follows the last. But no frame leaves the buffer now, so **a hold stops before the first piece
+that wouldn't fit** with the film from frame N on, and then no line follows. As with `pause`, a piece
+that comes before the reply may not fit, and the phone drops it. `pause` and `play` end a hold, and
+the viewer carries on by `play` with `frame=` and `have=`.
+
 **Refusals.** `refused frame=N reason=too-slow` names the first frame that would fail, however long
 the viewer waited. The reason is `frame-too-large` if that frame alone is larger than the buffer.
 With `link=`, the line goes on with `needs-link=RATE needs-buffer=BYTES`. Each is the least value of
@@ -114,6 +123,10 @@ way of sending those pieces over that link, with the jitter to spare at both end
   bytes, a jitter before any frame that needs it plays.
 - *Sending.* No piece of a plan is skipped or repeated, and `done` only follows the last. A piece is
   only sent when the clock has just shown that it's due, and at most a second late.
+- *Holding.* Once a stream has taken a hold, no piece is sent that wouldn't fit in the buffer with the
+  film from that frame on, and no piece that would fit is kept back for room. A hold is only taken
+  at the frame that a `hold` named, and exactly if that's in range. It doesn't change the plan, its
+  clock or what's been sent, so *Sending* is true of a hold too. A new plan starts without one.
 - *Requests.* Once a `plan` or `play` line is parsed, it's only an error if the film is unknown or a
   number is out of range. Both commands use a plan that follows every field.
 - *Carrying on.* A film that was accepted from its first byte is never refused from a later frame,
@@ -129,6 +142,9 @@ server's. They say what may be sent, and not that the server gets round to it.
 - That a request is answered, that pieces really leave on time, and that `pause` and a new `play`
   stop the old plan. A simulated phone with a buffer watches generated films through pauses, outages,
   lost connections and changes of speed, and must never overflow or run dry.
+- That `hold` reaches the stream, that the pieces which fit then really come, and that `pause` and
+  `play` end it. On generated films, a viewer who holds must get the same pieces at the same times
+  as one who plays on, until their buffer is full.
 - That a new plan waits until earlier pieces and replies have reached the phone, so that the clocks
   do start together. It can't see a backlog in a proxy, or on a system that doesn't report one.
 - That the room which a phone keeps for jitter with `speed=` is enough.
