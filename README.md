@@ -112,37 +112,44 @@ way of sending those pieces over that link, with the jitter to spare at both end
   playing time, and never exceeds the buffer or the speed. No schedule with that delay has a lower
   peak, in whole bytes a second. It only speeds up where there's no room for more, and only slows
   down where a frame is just in time. With `speed=`, its last point is when the last frame plays,
-  even if the final frames are empty or there's nothing left to send. The curve is still checked on
-  every call, and that check can't fail.
+  even if the final frames are empty or there's nothing left to send.
 - *The pieces.* Each is timed for the millisecond in which the curve begins its first byte, and fits
   in the buffer even if it arrives at once. From any piece up to a later one, they keep to the peak
   rate, give or take a millisecond. If they leave on time over a link of that rate, each frame's
   bytes have arrived when it plays. Pieces run out only at the end of the film.
-- *Jitter.* With `link=`, pieces end where they should, and fit even if the phone's clock is a jitter
-  late. If they leave on time over a link of the peak rate or more, each has crossed, with its 100
-  bytes, a jitter before any frame that needs it plays.
-- *Sending.* No piece of a plan is skipped or repeated, and `done` only follows the last. A piece is
-  only sent when the clock has just shown that it's due, and at most a second late.
-- *Holding.* Once a stream has taken a hold, no piece is sent that wouldn't fit in the buffer with the
-  film from that frame on, and no piece that would fit is kept back for room. A hold is only taken
-  at the frame that a `hold` named, and exactly if that's in range. It doesn't change the plan, its
-  clock or what's been sent, so *Sending* is true of a hold too. A new plan starts without one.
-- *Requests.* Once a `plan` or `play` line is parsed, it's only an error if the film is unknown or a
+- *Jitter.* With `link=`, each piece ends at the next multiple of 1,400 bytes or the film's end, and
+  fits even if the phone's clock is a jitter late. If pieces leave on time over a link of the peak
+  rate or more, each has crossed, with its 100 bytes, a jitter before any frame that needs it plays.
+- *Sending.* Between one command and the next, no piece is skipped or repeated, and `done` only
+  follows the last. A piece is only sent when the plan's clock has just shown that it's due, and at
+  most a second late.
+- *Holding.* During a hold, no piece is sent that wouldn't fit in the buffer with the film from the
+  held frame on, and the phone is only counted as full if the next piece wouldn't fit. A hold is at
+  the frame that the viewer named, and is only an error if that's out of range. It doesn't change the
+  plan, its clock or what's been sent, so *Sending* is true of a hold too. A new plan has no hold.
+- *Requests.* A well-formed `plan` or `play` line is only an error if the film is unknown or a
   number is out of range. Both commands use a plan that follows every field.
 - *Carrying on.* A film that was accepted from its first byte is never refused from a later frame,
   with the same link, jitter and buffer, however little the phone has. With `speed=`, it needn't
   have been from its first byte. All of the above holds for the new plan too.
 
-**Where the proofs stop.** They don't cover running out of memory or processor time, or what the
-network does with a piece. With `link=`, they count 100 bytes a piece and nothing for other lines.
-With `speed=`, they count only the film's bytes, and take the phone's clock to start with the
-server's. They say what may be sent, and not that the server gets round to it.
+**Where the proofs stop.**
+- They say what may be sent, and not that it ever is. They don't cover running out of memory or
+  processor time, or what the network does with a piece.
+- They take the phone to keep playing until the server has read its `pause` or `hold`. A piece that
+  leaves before then may not fit.
+- With `link=`, they count 100 bytes a piece and nothing for other lines. The curve counts those
+  bytes too, so a straight line between two `point`s can be up to 100 bytes off it.
+- With `speed=`, they count only the film's bytes, and take the phone's clock to start with the
+  server's.
 
 **Only tested:**
+- That the plan's clock starts as `playing` is sent, so that no piece is early.
+- That the sending keeps its place, and any hold, from one command to the next.
 - That a request is answered, that pieces really leave on time, and that `pause` and a new `play`
   stop the old plan. A simulated phone with a buffer watches generated films through pauses, outages,
   lost connections and changes of speed, and must never overflow or run dry.
-- That `hold` reaches the stream, that the pieces which fit then really come, and that `pause` and
+- That `hold` takes effect, that the pieces which fit then really come, and that `pause` and
   `play` end it. On generated films, a viewer who holds must get the same pieces at the same times
   as one who plays on, until their buffer is full.
 - That a new plan waits until earlier pieces and replies have reached the phone, so that the clocks
