@@ -1,10 +1,7 @@
 # Notes
 
 ## Open questions
-- **Is it right that a hold goes quiet when the phone is full?** The ticket has all the remaining
-  pieces go on, and then `done`. But a paused phone frees no room, so that would break rule 2 unless
-  the rest of the film fits in its buffer, as it does in all the ticket's cases. So a hold stops
-  before the first piece that wouldn't fit. No line says so, since the ticket gives none.
+None.
 
 ## Rules that must always hold
 1. My film never runs dry: the plan has all of each frame on my phone by the time that it plays.
@@ -40,7 +37,8 @@
 - With `link=`, a frame that fits in the buffer but whose pieces don't is refused as `too-slow`, with
   `needs-link=none`.
 - With `link=`, `peak` may be under 100, though `link=` can't be. `needs-link=` is always in range.
-- A hold never cuts a piece to fill the last of the buffer.
+- A hold stops when the phone is full, and no line says so. It never cuts a piece to fill the last
+  of the buffer.
 - A hold that has filled the phone is still a hold, so `hold` and `pause` are answered with `sent=`.
   But nothing is being sent, so a minute's silence closes the connection.
 - The latest `hold` says how much room there is, whether its frame is earlier or later. If it makes
