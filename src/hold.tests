@@ -183,6 +183,45 @@ test "a viewer may be silent during a hold, until a minute after their phone is 
   })
 }
 
+test "a full phone that sends a hold with its play gets no piece" {
+  (fields, peak, have) =
+    each(("link=1500 buffer=1400", 1500, 1400), ("speed=1400 buffer=2800", 1120, 2800))
+  with_viewer(viewer => {
+    expect viewer.ask("play film {fields} have={have}\nhold frame=0")
+      == "playing shortest=0 delay=0 peak={peak} from={have}"
+    expect viewer.listen_until(3000) == [(0, :line("holding sent={have}"))]
+    expect viewer.ask("pause") == "paused sent={have}"
+  })
+}
+
+test "a hold that comes with its play is answered first, and the pieces that fit follow on time" {
+  with_viewer(viewer => {
+    expect viewer.ask("play film link=1500 buffer=4200 frame=1 have=2800\nhold frame=1")
+      == "playing shortest=0 delay=0 peak=1500 from=2800"
+    expect viewer.listen_until(30_000)
+      == [(0, :line("holding sent=2800")), (0, :piece(2800, 1400)), (1000, :piece(4200, 1400))]
+  })
+}
+
+test "a bad hold that comes with its play is answered first, and the film plays on" {
+  with_viewer(viewer => {
+    expect viewer.ask("play film link=1500 buffer=1400 have=1400\nhold frame=6")
+      == "playing shortest=0 delay=0 peak=1500 from=1400"
+    expect viewer.listen_until(30_000)
+      == [(0, Message.line("error bad-frame min=0 max=5"))]
+        + List.filled_by(5, i => (1000 * i, Message.piece(1400 * (i + 1), 1400)))
+        + done_at(4000)
+  })
+}
+
+test "if there's nothing to send, `done` comes before the reply to a hold" {
+  with_viewer(viewer => {
+    expect viewer.ask("play film link=1500 buffer=8400 frame=1 have=8400\nhold frame=1")
+      == "playing shortest=0 delay=0 peak=0 from=8400"
+    expect viewer.listen_until(30_000) == done_at(0) + [(0, Message.line("holding"))]
+  })
+}
+
 // Plays the film on one connection to its end, and then on another that holds after `played`
 // frames. The second has to get the same pieces at the same times, for just as long as they fit.
 fn compare_with_playing_on(phone: Model, capacity: Str, played: Int) {
