@@ -1,7 +1,7 @@
 // A viewer pauses with `hold`. These tests see each piece in the millisecond that it leaves.
 import fake_net
 import ./film { Film }
-import ./link_model { LinkCase }
+import ./link_model { LinkCase, LinkModel }
 import ./model { Model }
 import ./wire { Arrived, Message, Tally, Wire, with_film }
 
@@ -222,21 +222,35 @@ test "if there's nothing to send, `done` comes before the reply to a hold" {
   })
 }
 
-// Plays the film on one connection to its end, and then on another that holds after `played`
-// frames. The second has to get the same pieces at the same times, for just as long as they fit.
+// A `play`, its reply, and all that follows for a viewer who doesn't hold.
+data Baseline { play: Text, reply: Text, delay: Int, end_time: Int, planned: List<(Int, Message)> }
+
+// Plays the film to its end on a connection of its own. Returns none if it's refused.
+fn Baseline.of(phone: Model, capacity: Str) -> Baseline? {
+  play = "play film {capacity} buffer={phone.buffer} frame={phone.frame} have={phone.have}"
+  var viewer = Viewer()
+  reply = viewer.ask(play)
+  ["playing", _, delay_field, ..] = reply.words().list() else return none
+  delay = delay_field.trim_prefix("delay=").to_int() else panic("there's no delay")
+  end_time = delay + phone.time_of(phone.sizes.size)
+  Baseline { play, reply, delay, end_time, planned: viewer.listen_until(end_time) }
+}
+
+// How many messages come before the first piece that a phone held at this frame has no room for.
+fn count_that_fit(planned: [(Int, Message)], phone: Model, held: Int) -> Int {
+  planned.find_where(((_, message)) => {
+    message is :piece(offset, size) and offset + size - phone.start_of(held) > phone.buffer
+  }) else planned.size
+}
+
+// A viewer holds after `played` frames. They have to get the same pieces at the same times as one
+// who plays on, for just as long as they fit.
 fn compare_with_playing_on(phone: Model, capacity: Str, played: Int) {
-  Model { sizes, buffer, frame, have, .. } = phone
-  play = "play film {capacity} buffer={buffer} frame={frame} have={have}"
+  Model { sizes, frame, have, .. } = phone
   held = frame + played % (sizes.size - frame)
   with_film(phone.viewing().film, 5000, () => {
+    Baseline { play, reply, delay, end_time, planned } = Baseline.of(phone, capacity) else return
     var viewer = Viewer()
-    reply = viewer.ask(play)
-    ["playing", _, delay_field, ..] = reply.words().list() else return
-    delay = delay_field.trim_prefix("delay=").to_int() else panic("there's no delay")
-    end_time = delay + phone.time_of(sizes.size)
-    planned = viewer.listen_until(end_time)
-
-    viewer = Viewer()
     expect viewer.ask(play) == reply
 
     // The viewer pauses in the last millisecond before the frame would play.
@@ -253,10 +267,7 @@ fn compare_with_playing_on(phone: Model, capacity: Str, played: Int) {
     })
 
     // With no delay, pieces that count on the frame's room can leave before the hold is read.
-    overflow = planned.find_where(((_, message)) => {
-      message is :piece(offset, size) and offset + size - phone.start_of(held) > buffer
-    }) else planned.size
-
+    overflow = count_that_fit(planned, phone, held)
     expect heard == planned[..if delay == 0 { max(overflow, at) } else { overflow }]
   })
 }
@@ -276,4 +287,53 @@ test "with `speed=`, a hold brings every planned piece that fits, on time, and n
   played: Played,
 ) {
   compare_with_playing_on(case.model().phone, "speed={case.link()}", played)
+}
+
+// What a connection is doing when a `play` comes.
+type Before = nothing | film | hold
+
+test "a hold that comes with its play brings every planned piece that fits, on time, and no other" (
+  case: LinkCase,
+  played: Played,
+  has_link: Bool,
+  before: Before,
+  has_crlf: Bool,
+) {
+  LinkModel { phone, jitter } = case.model()
+  Model { sizes, frame, have, .. } = phone
+  capacity = if has_link { "link={case.link()} jitter={jitter}" } else { "speed={case.link()}" }
+  held = frame + played % (sizes.size - frame)
+  with_film(phone.viewing().film, 5000, () => {
+    Baseline { play, reply, delay, end_time, planned } = Baseline.of(phone, capacity) else return
+    var viewer = Viewer()
+    if before is not :nothing {
+      _ = viewer.ask(play)
+      if before is :hold { viewer.wire.send("hold frame={frame}") }
+      _ = viewer.listen_until(min(delay, 30_000))
+    }
+
+    cr = if has_crlf { "\r" } else { "" }
+    expect viewer.ask("{play}{cr}\nhold frame={held}{cr}") == reply
+    expect viewer.listen_until(end_time)
+      == if have == sizes.sum() {
+        planned + [(0, Message.line("holding"))]
+      } else {
+        [(0, Message.line("holding sent={have}"))] + planned[..count_that_fit(planned, phone, held)]
+      }
+  })
+}
+
+// The server reads so many bytes at a time, so it can have the `play` without all of the `hold`.
+test "a hold comes with its play wherever the two lines are in a long packet" {
+  play = "play film link=1500 buffer=1400 have=1400"
+  play_end = (1 << each(9..=16)) - each(0, 2, 12)
+  pauses = (play_end - play.size - 1) / 200
+  padding = ("pause".pad_end(199) + "\n").repeat(pauses)
+  with_film(Frozen.of(Film(1, List.filled(6, 1400))), 100_000, () => {
+    var viewer = Viewer()
+    viewer.wire.send(padding + play.pad_end(play_end - padding.size - 1) + "\nhold frame=0")
+    heard = viewer.listen_until(30_000).map(((_, message)) => message)
+    expect heard[pauses..]
+      == [:line("playing shortest=0 delay=0 peak=1500 from=1400"), :line("holding sent=1400")]
+  })
 }
