@@ -21,6 +21,7 @@ None.
     a checksum.
 12. With `speed=`, a plan's last point is when the last frame plays, even if the final frames are
     empty or there's nothing left to send.
+13. If my `hold` arrives with my `play`, I'm never sent a piece that doesn't fit.
 
 ## Other rules
 - Films are read once, at the start. A bad file or name stops the server, with exit code 1.
@@ -37,6 +38,8 @@ None.
 - With `link=`, a frame that fits in the buffer but whose pieces don't is refused as `too-slow`, with
   `needs-link=none`.
 - With `link=`, `peak` may be under 100, though `link=` can't be. `needs-link=` is always in range.
+- A `hold` has arrived with a `play` if it's the next line, and all of it is there when `playing` is
+  sent. If its frame is out of range there's no hold, so the film is sent as planned.
 - A hold stops when the phone is full, and no line says so. It never cuts a piece to fill the last
   of the buffer.
 - A hold that has filled the phone is still a hold, so `hold` and `pause` are answered with `sent=`.

@@ -89,6 +89,11 @@ that wouldn't fit** with the film from frame N on, and then no line follows. As 
 that comes before the reply may not fit, and the phone drops it. `pause` and `play` end a hold, and
 the viewer carries on by `play` with `frame=` and `have=`.
 
+To restart a hold, as after a lost connection, **a paused phone sends `play` and `hold` together,** as
+two lines of one write. That `hold` is answered straight after `playing`, and takes effect before any
+piece. If there's nothing to send, `done` comes first. A `hold` that's sent later may follow a piece
+that doesn't fit.
+
 **Refusals.** `refused frame=N reason=too-slow` names the first frame that would fail, however long
 the viewer waited. The reason is `frame-too-large` if that frame alone is larger than the buffer.
 With `link=`, the line goes on with `needs-link=RATE needs-buffer=BYTES`. Each is the least value of
@@ -152,6 +157,7 @@ way of sending those pieces over that link, with the jitter to spare at both end
 - That `hold` takes effect, that the pieces which fit then really come, and that `pause` and
   `play` end it. On generated films, a viewer who holds must get the same pieces at the same times
   as one who plays on, until their buffer is full.
+- That a `hold` which arrives with its `play` is read before any piece is sent.
 - That a new plan waits until earlier pieces and replies have reached the phone, so that the clocks
   do start together. It can't see a backlog in a proxy, or on a system that doesn't report one.
 - That the room which a phone keeps for jitter with `speed=` is enough.

@@ -309,11 +309,21 @@ test "a hold that comes with its play brings every planned piece that fits, on t
     if before is not :nothing {
       _ = viewer.ask(play)
       if before is :hold { viewer.wire.send("hold frame={frame}") }
-      _ = viewer.listen_until(min(delay, 30_000))
+      _ = viewer.listen_until(min(delay, 30_000) + 1)
     }
 
     cr = if has_crlf { "\r" } else { "" }
-    expect viewer.ask("{play}{cr}\nhold frame={held}{cr}") == reply
+    viewer.wire.send("{play}{cr}\nhold frame={held}{cr}")
+
+    // What the old plan sends in this same millisecond can come ahead of the reply.
+    asked_at = (Clock.monotonic() - viewer.started).ms()
+    loop {
+      message = viewer.wire.next(11ms) else panic("there's no reply")
+      if message == :line(reply) { break }
+      expect before is not :nothing and planned.has((asked_at, message))
+    }
+
+    viewer.started = Clock.monotonic()
     expect viewer.listen_until(end_time)
       == if have == sizes.sum() {
         planned + [(0, Message.line("holding"))]
@@ -331,6 +341,7 @@ test "a hold comes with its play wherever the two lines are in a long packet" {
   padding = ("pause".pad_end(199) + "\n").repeat(pauses)
   with_film(Frozen.of(Film(1, List.filled(6, 1400))), 100_000, () => {
     var viewer = Viewer()
+    Arrived.add(100_000)  // With no backlog to wait for, the server has no other cause to read on.
     viewer.wire.send(padding + play.pad_end(play_end - padding.size - 1) + "\nhold frame=0")
     heard = viewer.listen_until(30_000).map(((_, message)) => message)
     expect heard[pauses..]

@@ -238,7 +238,7 @@ test "one viewer's hold doesn't limit another's film" {
     (watching, holding) = (phones[0], phones[1])
     expect watching.film == Footage("chase").read(0, 16_000)
     expect holding.film == Footage("chase").read(0, 8000)
-    expect holding.lines[1..] == ["holding sent=4000"]
+    expect holding.lines[1..] == ["holding sent=0"]
   })
 }
 

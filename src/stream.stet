@@ -45,6 +45,11 @@ pub fn wait_for_backlog(edit connection: listener.Connection) {
   }
 }
 
+// Buffers the next command if it has arrived, since a read can stop partway through a packet.
+pub fn read_ahead(edit connection: listener.Connection) {
+  if not has_command(connection) { _ = connection.wait_for(never_woken, 0s, () => false) }
+}
+
 // The plan's clock starts now.
 pub fn Stream.new(take plan: Plan, footage: Footage) -> Stream {
   claim identical(result.plan, plan) and result.sent == plan.viewing.have
@@ -52,6 +57,8 @@ pub fn Stream.new(take plan: Plan, footage: Footage) -> Stream {
 
   Stream { sent: plan.viewing.have, plan, footage, started: Clock.monotonic() }
 }
+
+pub fn Stream.is_all_sent(self) -> Bool { @sent == @plan.viewing.film.size() }
 
 // The viewer has paused before this frame, and wants the film to keep coming.
 pub fn Stream.hold(edit self, frame: Int) fails Problem {

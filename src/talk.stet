@@ -9,7 +9,7 @@ import ./footage { Footage }
 import ./plan { Plan }
 import ./protocol { Order, Request, max_line_size }
 import ./remedy { Remedy }
-import ./stream { Stream, wait_for_backlog }
+import ./stream { Stream, read_ahead, wait_for_backlog }
 import ./viewing { Speed, Viewing, max_speed }
 
 // At worst, a curve has a corner at every frame, or with jitter one on each side of it. Its lists
@@ -51,10 +51,6 @@ pub fn handle_connection(edit connection: listener.Connection, films: Catalog) {
 
   var playing: Stream? = none
   loop {
-    if edit playing is some(stream) and stream.send_until_command(edit connection) is :ended {
-      playing = none
-    }
-
     connection.mark_idle()
     line = connection.read_line(max_line_size)
 
@@ -67,11 +63,27 @@ pub fn handle_connection(edit connection: listener.Connection, films: Catalog) {
         connection.send(reply)
       }
       :plan(request) => send_plan(edit connection, films, request)
-      :play(request) => playing = start_stream(edit connection, films, request)
+      :play(request) => {
+        playing = start_stream(edit connection, films, request)
+
+        // A paused phone may be full already, so its hold has to come before the first piece.
+        if playing is some(stream) and not stream.is_all_sent() and is_hold_next(connection) {
+          continue
+        }
+      }
       :pause => connection.send(protocol.paused_line(playing.take()?.sent))
       :hold(frame) => connection.send(hold(edit playing, frame))
     }
+
+    if edit playing is some(stream) and stream.send_until_command(edit connection) is :ended {
+      playing = none
+    }
   }
+}
+
+fn is_hold_next(connection: listener.Connection) -> Bool {
+  (line, rest) = connection.buffered().cut('\n')
+  rest is not none and protocol.parse_command(line) is some(:hold(_))
 }
 
 // Returns the reply.
@@ -94,7 +106,9 @@ fn send_plan(edit connection: listener.Connection, films: Catalog, request: Requ
 fn start_stream(edit connection: listener.Connection, films: Catalog, request: Request) -> Stream? {
   wait_for_backlog(edit connection)  // This comes first, since planning reserves memory.
   plan = try plan_or_refuse(edit connection, films, request)
+  read_ahead(edit connection)
   connection.send(protocol.playing_line(plan))
+  connection.flush()  // The phone's clock and the plan's have to start together.
   Stream(plan, Footage(request.name))
 }
 
