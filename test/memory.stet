@@ -10,9 +10,12 @@ const patience = 20s  // The server itself gives up on a request after waiting 3
 
 // Each piece has to wait for room, so the curve has two corners for each frame.
 const largest_plan = "steps link=3000 jitter=250 buffer=1400"
+const largest_reply = "playing shortest=750 delay=750 peak=3000 from=0"
 
 fn main() {
   save_steps("longest", 1_000_000)
+  save_steps("long", 150_000)
+  carry_on_when_full()
   carry_on_beside_four_others()
 }
 
@@ -24,9 +27,7 @@ fn save_steps(folder: Path, frames: Size) {
 fn carry_on_beside_four_others() {
   server = Server.start("longest", megabytes: 512)
   var viewers = List.filled_by(5, _ => server.connect())
-  for edit viewer in viewers {
-    viewer.expect_reply("play {largest_plan}", "playing shortest=750 delay=750 peak=3000 from=0")
-  }
+  for edit viewer in viewers { viewer.expect_reply("play {largest_plan}", largest_reply) }
 
   viewers[0].expect_reply(
     "play {largest_plan} frame=1",
@@ -35,6 +36,31 @@ fn carry_on_beside_four_others() {
   for edit viewer in viewers {
     reply = viewer.ask("pause")
     if not reply.starts_with("paused sent=") and not viewer.has_stalled { panic("a film stopped") }
+  }
+}
+
+// Whatever a viewer is doing, a `play` gets the reply that it would after a `pause`, even when
+// there's no memory for one more viewer.
+fn carry_on_when_full() {
+  server = Server.start("long", megabytes: 48)
+  var viewers = server.fill()
+  edit viewer = viewers[0]
+  for doing in ["", "hold frame=0", "hold frame=9000", "sizes steps frame=149999"] {
+    for fields in [
+      "{largest_plan} frame=1",
+      "{largest_plan} frame=1 have=2800 delay=5000",
+      "steps link=100 jitter=250 buffer=1400",
+      "steps link=3000 buffer=1400 frame=2",
+      "steps speed=1400 buffer=2800 frame=3",
+    ] {
+      _ = viewer.ask("pause")
+      after_pause = viewer.ask("play {fields}")
+
+      _ = viewer.ask("pause")
+      viewer.expect_reply("play {largest_plan}", largest_reply)
+      if not doing.is_empty() { _ = viewer.ask(doing) }
+      viewer.expect_reply("play {fields}", after_pause)
+    }
   }
 }
 
@@ -56,6 +82,20 @@ fn Server.connect(self) -> Viewer {
   socket = net.connect("127.0.0.1", @port)
   connection = listener.wrap_outgoing(socket.id(), patience)
   Viewer { socket, connection }
+}
+
+// Adds viewers of the largest plan until one has to wait for memory, and returns the others.
+fn Server.fill(self) -> List<Viewer> {
+  var viewers = List<Viewer>()
+  loop {
+    var viewer = @connect()
+    viewer.connection.idle_timeout = 2s
+    viewer.connection.send("play {largest_plan}\n")
+    reply = viewer.connection.read_line(256) catch :idle { return viewers }
+    if reply != largest_reply.bytes { panic("the server ran out of places before memory") }
+    viewer.connection.idle_timeout = patience
+    viewers.push(viewer)
+  }
 }
 
 // A busy machine may stall the server, which ends the film.
