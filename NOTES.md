@@ -22,6 +22,7 @@ None.
 12. With `speed=`, a plan's last point is when the last frame plays, even if the final frames are
     empty or there's nothing left to send.
 13. If my `hold` arrives with my `play`, I'm never sent a piece that doesn't fit.
+14. Carrying on never needs a `pause` first.
 
 ## Other rules
 - Films are read once, at the start. A bad file or name stops the server, with exit code 1.

@@ -158,6 +158,8 @@ way of sending those pieces over that link, with the jitter to spare at both end
   `play` end it. On generated films, a viewer who holds must get the same pieces at the same times
   as one who plays on, until their buffer is full.
 - That a `hold` which arrives with its `play` is read before any piece is sent.
+- That on a server that's short of memory, a `play` during a film or a hold is served whenever it
+  would be after a `pause`.
 - That a new plan waits until earlier pieces and replies have reached the phone, so that the clocks
   do start together. It can't see a backlog in a proxy, or on a system that doesn't report one.
 - That the room which a phone keeps for jitter with `speed=` is enough.

@@ -64,6 +64,7 @@ pub fn handle_connection(edit connection: listener.Connection, films: Catalog) {
       }
       :plan(request) => send_plan(edit connection, films, request)
       :play(request) => {
+        playing = none  // The new plan may need the old one's memory.
         playing = start_stream(edit connection, films, request)
 
         // A paused phone may be full already, so its hold has to come before the first piece.
