@@ -10,7 +10,7 @@ None.
 3. The plan never needs more than my speed, and no other schedule has a lower peak rate.
 4. I'm told the shortest starting delay that my connection permits.
 5. I'm only refused a film that no schedule could play, and I'm told the first frame that would fail.
-6. I get each byte of the film once, in order and with a checksum, at the pace of the plan.
+6. Within a plan, I get each byte once, in order and with a checksum, at the pace of the plan.
 7. After a pause or an outage I carry on from the byte that I have, and these rules still hold.
 8. With `link=`, these rules hold on the link that I named, for whole pieces with their headers, and
    with any jitter up to what I named.

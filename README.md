@@ -74,12 +74,17 @@ to 34 bytes on each piece. There's up to one piece for each frame, and one more 
 Nor is there slack for jitter. To allow a second, a phone can start a second late, and name a buffer
 that's smaller than its own by two seconds at its speed, since `playing` may be late too.
 
-**Pauses and outages.** The phone sends `play` again with `frame=` and `have=`, on the same
-connection or a new one, and gets a fresh plan. It does that after a pause, a lost connection, a bad
-checksum, a change of speed, running dry, or a piece that it has no room for, which means that
-`playing` was held up beyond its allowance. Until the reply comes, it drops any piece that it has no
-room for. If the server falls over a second behind, it sends `stalled sent=OFFSET` and stops, and
-the phone carries on in the same way.
+**Pauses and outages.** The phone sends `play` again with `frame=` and `have=`, and gets a fresh plan.
+It does that after a pause, a lost connection, a bad checksum, a change of speed, running dry, or a
+piece that it has no room for, which means that `playing` was held up beyond its allowance. Until the
+reply comes, it drops any piece that it has no room for. If the server falls over a second behind, it
+sends `stalled sent=OFFSET` and stops, and the phone carries on in the same way.
+
+**After an outage, close the old connection and use a new one.** Bytes that have been sent can't be
+called back, and each byte only comes once within a plan. On the old connection, all that piled up
+during the outage comes before `playing`, and the new plan then sends it again from `have`. So the
+viewer waits for those bytes, and pays for them twice. A new connection has no such backlog. In the
+other cases, the same connection will do.
 
 **Holding.** `hold frame=N` says that the viewer has paused with frame N next to play, and wants the
 film to keep coming. N runs from the `play`'s first frame to the film's last, and any other number

@@ -115,6 +115,16 @@ test "a new plan that waits behind an outage's backlog doesn't overflow the phon
   })
 }
 
+test "after an outage, a new connection gets its plan at once, and none of the backlog" {
+  with_backlog(wire => {
+    wire = Wire()
+    wire.send("play film speed=10000 buffer=2000 frame=5")
+    expect wire.next(1ms) == :line("playing shortest=100 delay=100 peak=10000 from=5000")
+    for piece in 5..50 { expect wire.next(1s) == :piece(1000 * piece, 1000) }
+    expect wire.next(1s) == :line("done sent=50000")
+  })
+}
+
 test "a backlog that doesn't move for a minute closes the connection" {
   with_backlog(wire => {
     _ = tasks.sleep(61s)
