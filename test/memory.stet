@@ -15,13 +15,22 @@ const largest_reply = "playing shortest=750 delay=750 peak=3000 from=0"
 fn main() {
   save_steps("longest", 1_000_000)
   save_steps("long", 150_000)
+  save_short_films("longest")
+  save_short_films("short")
   carry_on_when_full()
   carry_on_beside_four_others()
+  start_only_if_playable()
 }
 
 fn save_steps(folder: Path, frames: Size) {
   io.make_folders(folder)
   io.save("{folder}/steps.film", "fps 1\n" + "1400\n".repeat(frames))
+}
+
+fn save_short_films(folder: Path) {
+  io.make_folders(folder)
+  io.save("{folder}/d.film", "fps 1\n" + "1400\n".repeat(6))
+  io.save("{folder}/h.film", "fps 1\n700 700\n")
 }
 
 fn carry_on_beside_four_others() {
@@ -64,6 +73,32 @@ fn carry_on_when_full() {
   }
 }
 
+fn start_only_if_playable() {
+  for megabytes in [128, 256] {
+    server = Server.start("longest", megabytes) catch Stopped { log } {
+      if not log.contains("steps") or log.contains("d.film") { panic("it only said {log}") }
+      continue
+    }
+
+    var viewer = server.connect()
+    viewer.expect_reply("play {largest_plan}", largest_reply)
+  }
+
+  for (folder, megabytes, fields, reply) in [
+    ("long", 64, largest_plan, largest_reply),
+    ("longest", 512, largest_plan, largest_reply),
+    ("short", 128, "d link=1500 buffer=1400", "playing shortest=1000 delay=1000 peak=1500 from=0"),
+    ("short", 128, "h link=1500 buffer=1400", "playing shortest=1000 delay=1000 peak=1500 from=0"),
+  ] {
+    server = Server.start(folder, megabytes)
+    var viewer = server.connect()
+    viewer.expect_reply("play {fields}", reply)
+  }
+}
+
+// The server stopped with exit code 1, and never said that it was listening.
+type Stopped { log: Text }
+
 // Dropping this kills the server.
 unique type Server { child: exec.Child, port: net.Port }
 
@@ -71,9 +106,15 @@ fn Server.start(folder: Str, megabytes: Int) -> Server {
   program = Env.get("PROGRAM") else panic("PROGRAM isn't set")
   command = exec.any_program(program, ["--listen", "127.0.0.1:0", "--films", folder])
   limit = exec.any_env("STET_MEMORY", "{megabytes}M")
-  :started(child) = exec.start(command, exec.Start { output: :pipe, settings: [limit] })
-    else panic("the server didn't start")
-  output = Exec.stream(child, :output)?.next() else panic("the server didn't start")
+  options = exec.Start { output: :pipe, error: :pipe, settings: [limit] }
+  :started(child) = exec.start(command, options) else panic("the server didn't start")
+  output = Exec.stream(child, :output)?.next() else {
+    var log = ""
+    while Exec.stream(child, :error)?.next() is some(bytes) { log.add(bytes.utf8_lossy()) }
+    if exec.wait_for_end(child) is not :exited(1) { panic("the server crashed: {log}") }
+    fail Stopped { log }
+  }
+
   port = output.trim().cut(':').1?.to_int() else panic("the server gave no port")
   Server { child, port: net.Port.of(port) else panic("the server gave no port") }
 }
