@@ -15,26 +15,26 @@ const largest_reply = "playing shortest=750 delay=750 peak=3000 from=0"
 fn main() {
   save_steps("longest", 1_000_000)
   save_steps("long", 150_000)
-  save_short_films("longest")
-  save_short_films("short")
+  for folder in ["longest", "short"] {
+    save_film(folder, "d", "1400\n".repeat(6))
+    save_film(folder, "h", "700 700\n")
+  }
+
+  watch_with_least_memory()
   carry_on_when_full()
   carry_on_beside_four_others()
   start_only_if_playable()
 }
 
-fn save_steps(folder: Path, frames: Size) {
-  io.make_folders(folder)
-  io.save("{folder}/steps.film", "fps 1\n" + "1400\n".repeat(frames))
+fn save_film(folder: Str, name: Str, sizes: Str) {
+  io.make_folders("films/{folder}")
+  io.save("films/{folder}/{name}.film", "fps 1\n{sizes}", durable: false)
 }
 
-fn save_short_films(folder: Path) {
-  io.make_folders(folder)
-  io.save("{folder}/d.film", "fps 1\n" + "1400\n".repeat(6))
-  io.save("{folder}/h.film", "fps 1\n700 700\n")
-}
+fn save_steps(folder: Str, frames: Size) { save_film(folder, "steps", "1400\n".repeat(frames)) }
 
 fn carry_on_beside_four_others() {
-  server = Server.start("longest", megabytes: 512)
+  server = Server.start("longest", memory: 512 << 20)
   var viewers = List.filled_by(5, _ => server.connect())
   for edit viewer in viewers { viewer.expect_reply("play {largest_plan}", largest_reply) }
 
@@ -51,7 +51,7 @@ fn carry_on_beside_four_others() {
 // Whatever a viewer is doing, a `play` gets the reply that it would after a `pause`, even when
 // there's no memory for one more viewer.
 fn carry_on_when_full() {
-  server = Server.start("long", megabytes: 48)
+  server = Server.start("long", memory: 48 << 20)
   var viewers = server.fill()
   edit viewer = viewers[0]
   for doing in ["", "hold frame=0", "hold frame=9000", "sizes steps frame=149999"] {
@@ -75,7 +75,7 @@ fn carry_on_when_full() {
 
 fn start_only_if_playable() {
   for megabytes in [128, 256] {
-    server = Server.start("longest", megabytes) catch Stopped { log } {
+    server = Server.start("longest", megabytes << 20) catch Stopped { log } {
       if not log.contains("steps") or log.contains("d.film") { panic("it only said {log}") }
       continue
     }
@@ -90,10 +90,56 @@ fn start_only_if_playable() {
     ("short", 128, "d link=1500 buffer=1400", "playing shortest=1000 delay=1000 peak=1500 from=0"),
     ("short", 128, "h link=1500 buffer=1400", "playing shortest=1000 delay=1000 peak=1500 from=0"),
   ] {
-    server = Server.start(folder, megabytes)
+    server = Server.start(folder, megabytes << 20)
     var viewer = server.connect()
     viewer.expect_reply("play {fields}", reply)
   }
+}
+
+// With the least memory that it starts in, a server answers all that a lone viewer can ask. A
+// list has the most room to spare when its size is just over a power of two.
+fn watch_with_least_memory() {
+  frames = (1 << 17) + 1
+  save_steps("even", frames)
+  save_film("falling", "steps", List.filled_by(frames, i => "{frames - i}\n").join(""))
+
+  // In these two, the films themselves take most of the memory.
+  for (folder, film_frames, count) in [("crowded", 20_000, 60), ("packed", 1000, 1500)] {
+    save_steps(folder, film_frames)
+    for i in 1..count { save_film(folder, "{i}", "1\n".repeat(film_frames)) }
+  }
+
+  requests = [
+    largest_plan,
+    "steps link=100 jitter=250 buffer=1400",
+    "steps speed=1400 buffer=2800",
+    "steps speed=200000 buffer=1000000000",
+    "steps link=200000 jitter=1 buffer=1000000000",
+  ]
+  for folder in ["even", "falling", "crowded", "packed"] {
+    server = start_with_least_memory(folder)
+    var viewer = server.connect()
+    for played in requests {
+      viewer.expect_answer("play {played}")
+      for planned in requests { viewer.expect_answer("plan {planned}") }
+    }
+  }
+}
+
+// Finds that to within 64 KB. No Stet program starts with under 16 MB.
+fn start_with_least_memory(folder: Str) -> Server {
+  var low = 16 << 20, high = 64 << 20, server = Server.start(folder, high)
+  while high - low > 64 << 10 {
+    middle = (low + high) / 2
+    server = Server.start(folder, middle) catch Stopped(_) {
+      low = middle
+      continue
+    }
+
+    high = middle
+  }
+
+  server
 }
 
 // The server stopped with exit code 1, and never said that it was listening.
@@ -102,10 +148,10 @@ type Stopped { log: Text }
 // Dropping this kills the server.
 unique type Server { child: exec.Child, port: net.Port }
 
-fn Server.start(folder: Str, megabytes: Int) -> Server {
+fn Server.start(folder: Str, memory: Int) -> Server {
   program = Env.get("PROGRAM") else panic("PROGRAM isn't set")
-  command = exec.any_program(program, ["--listen", "127.0.0.1:0", "--films", folder])
-  limit = exec.any_env("STET_MEMORY", "{megabytes}M")
+  command = exec.any_program(program, ["--listen", "127.0.0.1:0", "--films", "films/{folder}"])
+  limit = exec.any_env("STET_MEMORY", "{memory}")
   options = exec.Start { output: :pipe, error: :pipe, settings: [limit] }
   :started(child) = exec.start(command, options) else panic("the server didn't start")
   output = Exec.stream(child, :output)?.next() else {
@@ -158,4 +204,18 @@ fn Viewer.ask(edit self, command: Str) -> Text {
 fn Viewer.expect_reply(edit self, command: Str, expected: Str) {
   reply = @ask(command)
   if reply != expected { panic("{command} got {reply}, and not {expected}") }
+}
+
+// Reads all of the reply, which may be a refusal.
+fn Viewer.expect_answer(edit self, command: Str) {
+  reply = @ask(command)
+  match reply.words().list() {
+    ["plan", _, _, _, points] => {
+      for _ in 0..(points.trim_prefix("points=").to_int() else panic("no count")) {
+        if not @connection.read_line(256).starts_with("point ") { panic("{command} was cut short") }
+      }
+    }
+    ["playing" | "refused", ..] => {}
+    else => panic("{command} got {reply}")
+  }
 }
