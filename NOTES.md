@@ -23,9 +23,13 @@ None.
     empty or there's nothing left to send.
 13. If my `hold` arrives with my `play`, I'm never sent a piece that doesn't fit.
 14. Carrying on never needs a `pause` first.
+15. A server that starts can answer any `plan` or `play` of a listed film, if I'm alone on it.
 
 ## Other rules
 - Films are read once, at the start. A bad file or name stops the server, with exit code 1.
+- The memory that the server needs to start allows for a `plan` during a film. It goes by the number
+  of frames, whatever their sizes. If it's short, the server names up to ten films, longest first.
+  It also stops if the films themselves take 80 to 85% of the limit, however short they are.
 - A film's name is 1 to 64 ASCII letters, digits, `-` or `_`. Files that don't end in `.film` are ignored.
 - The frame rate is a whole number, so 23.976 is refused. A frame may be empty.
 - A byte of made-up film depends only on the film's name and its offset.

@@ -27,6 +27,10 @@ bytes, between spaces or line breaks. A film can have 1 to 240 frames a second, 
 frames of up to 10,000,000 bytes. There's no sign-in and no quota, so anyone who can connect may
 watch, and may hold places or flood the server with commands. Limiting viewers is the operator's job.
 
+The server may use the memory that `STET_MEMORY` gives, or else all of its container's or machine's.
+If that's too little for one viewer to plan and play a film, it stops at the start with exit code 1,
+and names the film. One of 150,000 frames needs about 40 MB, and one of 1,000,000 about 245 MB.
+
 ## The protocol
 
 Commands are lines of up to 256 bytes. Times are in milliseconds, sizes and offsets are in bytes, and
@@ -163,6 +167,8 @@ way of sending those pieces over that link, with the jitter to spare at both end
   `play` end it. On generated films, a viewer who holds must get the same pieces at the same times
   as one who plays on, until their buffer is full.
 - That a `hold` which arrives with its `play` is read before any piece is sent.
+- That a server which starts has the memory for a viewer who's alone on it. Four folders of films
+  are tried, each with the least memory that the server starts in.
 - That on a server that's short of memory, a `play` during a film or a hold is served whenever it
   would be after a `pause`.
 - That a new plan waits until earlier pieces and replies have reached the phone, so that the clocks
@@ -184,6 +190,7 @@ Turning a viewer away with `bye full` is left to the listener library, and isn't
 | `viewing`, `remedy` | The shortest delay, or the refusal and what would be accepted |
 | `funnel`, `curve`, `plan` | The taut curve, and the check that makes it a plan |
 | `pacing`, `stream` | Cutting a plan into pieces, and sending them on time |
+| `memory` | What a viewer needs, and the check at the start |
 | `protocol`, `talk`, `main` | The lines, a connection, and the server |
 | `proofs/` | The lemmas behind the claims |
 | `model.tests`, `link_model.tests`, `player.tests`, `wire.tests` | Two plain models of a phone, one that plays films, and its network |

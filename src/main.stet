@@ -7,6 +7,7 @@ import net
 import tasks
 import server/listener
 import ./catalog
+import ./memory
 import ./talk
 
 data Options is cli.Cli {
@@ -18,6 +19,7 @@ data Options is cli.Cli {
 fn main() {
   Options { listen: address, films: folder } = cli.read<Options>("pacer")
   films = catalog.load(folder.path())
+  memory.check_room_for(films)
   has_listened = listener.serve(
     address.host,
     address.port,

@@ -6,18 +6,13 @@ import server/listener
 import ./catalog { Catalog }
 import ./film { max_frames }
 import ./footage { Footage }
+import ./memory
 import ./plan { Plan }
 import ./protocol { Order, Request, max_line_size }
 import ./remedy { Remedy }
 import ./stream { Stream, read_ahead, wait_for_backlog }
 import ./viewing { Speed, Viewing, max_speed }
 
-// At worst, a curve has a corner at every frame, or with jitter one on each side of it. Its lists
-// take more room while they're growing.
-const max_corners_per_frame = 2
-const plan_bytes_per_corner = 16
-const planning_bytes_per_corner = 96
-const base_memory = 64 << 10
 const points_per_send = 500
 
 pub fn options(films: Catalog) -> listener.Options {
@@ -25,12 +20,8 @@ pub fn options(films: Catalog) -> listener.Options {
   listener.Options {
     shutdown_timeout: 4s,
     files_per_connection: 0,
-    memory_per_connection: base_memory
-      + plan_bytes_per_corner * max_corners_per_frame * most_frames,
-    limits: tasks.Limits {
-      cpu: :per_slice(10s),
-      memory: (16 << 20) + planning_bytes_per_corner * max_corners_per_frame * max_frames,
-    },
+    memory_per_connection: memory.to_watch(most_frames),
+    limits: tasks.Limits { cpu: :per_slice(10s), memory: (16 << 20) + memory.at_most(max_frames) },
   }
 }
 
@@ -138,7 +129,7 @@ fn plan_or_refuse(edit connection: listener.Connection, films: Catalog, request:
   }
 
   connection.flush()
-  connection.reserve_memory(planning_bytes_per_corner * most_corners(order.viewing))
+  connection.reserve_memory(memory.to_plan(order.viewing))
 
   // A long film is planned on another thread, or it would hold up the other viewers.
   planned = cores.compute(() => Plan(order.viewing, order.speed, order.delay)) catch refusal {
@@ -151,11 +142,6 @@ fn plan_or_refuse(edit connection: listener.Connection, films: Catalog, request:
   }
 
   planned else fail why_not_computed()
-}
-
-fn most_corners(viewing: Viewing) -> Int {
-  viewing.film.frame_count()
-    * if viewing.transport.jitter() > 0 { max_corners_per_frame } else { 1 }
 }
 
 // Only a viewer who named their link is told what they'd need.

@@ -76,7 +76,7 @@ fn carry_on_when_full() {
 fn start_only_if_playable() {
   for megabytes in [128, 256] {
     server = Server.start("longest", megabytes << 20) catch Stopped { log } {
-      if not log.contains("steps") or log.contains("d.film") { panic("it only said {log}") }
+      if not log.contains(" for steps ") { panic("it only said {log}") }
       continue
     }
 
@@ -84,8 +84,11 @@ fn start_only_if_playable() {
     viewer.expect_reply("play {largest_plan}", largest_reply)
   }
 
+  // Each of these is enough.
   for (folder, megabytes, fields, reply) in [
+    ("long", 41, largest_plan, largest_reply),
     ("long", 64, largest_plan, largest_reply),
+    ("longest", 256, largest_plan, largest_reply),
     ("longest", 512, largest_plan, largest_reply),
     ("short", 128, "d link=1500 buffer=1400", "playing shortest=1000 delay=1000 peak=1500 from=0"),
     ("short", 128, "h link=1500 buffer=1400", "playing shortest=1000 delay=1000 peak=1500 from=0"),
@@ -143,7 +146,7 @@ fn start_with_least_memory(folder: Str) -> Server {
 }
 
 // The server stopped with exit code 1, and never said that it was listening.
-type Stopped { log: Text }
+data Stopped { log: Text }
 
 // Dropping this kills the server.
 unique type Server { child: exec.Child, port: net.Port }
