@@ -17,6 +17,7 @@ fn with_server(scenario: fn()) {
       ("films/b.film", "fps 2\n1000 1000 1000\n"),
       ("films/c.film", "fps 1\n1000 1000 0 0\n"),
       ("films/d.film", "fps 1\n" + "1400 ".repeat(6)),
+      ("films/h.film", "fps 1\n700 700\n"),
       ("films/lagos-chase.film", lagos_chase.utf8_lossy()),
     ],
     scenario,
@@ -70,10 +71,14 @@ test "a link's refusal says what link or buffer would do" {
   command = each("plan", "play")
   (request, frame, reason, link, buffer) = each(
     ("a link=1000 jitter=250 buffer=4200", 2, "too-slow", "3000", 7000),
-    ("a link=3000 jitter=500 buffer=4200", 2, "too-slow", "none", 5600),
+    ("a link=3000 jitter=500 buffer=4200", 2, "buffer-too-small", "none", 5600),
     ("a link=3000 buffer=4199", 2, "frame-too-large", "none", 4200),
     ("b link=1500 buffer=2000", 1, "too-slow", "3000", 2800),
-    ("b link=1500 buffer=1000", 0, "too-slow", "none", 2800),
+    ("b link=1500 buffer=1000", 0, "buffer-too-small", "none", 2800),
+    ("h link=100000000 buffer=1000", 0, "buffer-too-small", "none", 1400),
+    ("d link=1500 jitter=500 buffer=1400", 1, "buffer-too-small", "none", 2800),
+    ("d link=1000 buffer=1400", 1, "too-slow", "1500", 4200),
+    ("d link=1500 buffer=1000", 0, "frame-too-large", "none", 1400),
     (
       "lagos-chase link=12000 jitter=1000 buffer=262144 delay=5000",
       643,
@@ -85,6 +90,12 @@ test "a link's refusal says what link or buffer would do" {
   with_server(() => {
     expect ask("{command} {request}")
       == "refused frame={frame} reason={reason} needs-link={link} needs-buffer={buffer}\n"
+  })
+}
+
+test "with `speed=`, a frame that fits in the buffer is only refused as too slow" {
+  with_server(() => {
+    expect ask("plan d speed=1000 buffer=1400") == "refused frame=1 reason=too-slow\n"
   })
 }
 
