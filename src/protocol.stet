@@ -31,6 +31,12 @@ pub data Order { viewing: Viewing, speed: Speed, delay: Delay }
 // Why a command that was understood can't be carried out. The connection stays open.
 pub type Problem = unknown_film | out_of_range(field: Text, low: Int, high: Int)
 
+// What a refusal blames.
+pub table Reason  | word: Str {
+  frame_too_large | "frame-too-large"
+  too_slow        | "too-slow"
+}
+
 pub fn parse_command(line: [u8]) -> Command? {
   words = (try line.utf8()).words().list()
   match words {
@@ -211,10 +217,12 @@ pub fn holding_line(sent: Offset?) -> Text {
 
 pub fn stalled_line(sent: Offset) -> Text { "stalled sent={sent}\n" }
 
+pub fn reason_for(viewing: Viewing, refusal: Refusal, _remedy: Remedy?) -> Reason {
+  if viewing.film.size_of(refusal.frame) > viewing.buffer { :frame_too_large } else { :too_slow }
+}
+
 pub fn refusal_line(viewing: Viewing, refusal: Refusal, remedy: Remedy?) -> Text {
-  is_too_large = viewing.film.size_of(refusal.frame) > viewing.buffer
-  reason = if is_too_large { "frame-too-large" } else { "too-slow" }
-  line = "refused frame={refusal.frame} reason={reason}"
+  line = "refused frame={refusal.frame} reason={reason_for(viewing, refusal, remedy).word}"
   needs = remedy else return "{line}\n"
   "{line} needs-link={number_or_none(needs.link)} needs-buffer={number_or_none(needs.buffer)}\n"
 }

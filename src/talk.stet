@@ -123,6 +123,14 @@ fn plan_or_refuse(edit connection: listener.Connection, films: Catalog, request:
     1 <= request.speed() <= max_speed and is_remedy_for(viewing, request.speed(), remedy)
   }
 
+  // With `link=`, a viewer is only told that they're too slow if a faster link would be accepted.
+  claim before protocol.refusal_line(viewing, refusal, remedy) {
+    if viewing.transport is :pieces(_)
+        and protocol.reason_for(viewing, refusal, remedy) is :too_slow {
+      request.speed() < max_speed and viewing.shortest_delay(max_speed) succeeds
+    }
+  }
+
   order = request.check(films) catch problem {
     connection.send(protocol.problem_line(problem))
     return none
