@@ -24,6 +24,7 @@ None.
 13. If my `hold` arrives with my `play`, I'm never sent a piece that doesn't fit.
 14. Carrying on never needs a `pause` first.
 15. A server that starts can answer any `plan` or `play` of a listed film, if I'm alone on it.
+16. With `link=`, I'm only told `too-slow` if a faster link would be accepted.
 
 ## Other rules
 - Films are read once, at the start. A bad file or name stops the server, with exit code 1.
@@ -40,8 +41,8 @@ None.
 - With `link=`, a film that was accepted from partway through a piece may be refused later, if the
   phone has dropped that part.
 - With `link=`, a piece that the phone has part of is sent from `have`, and still costs 100 more.
-- With `link=`, a frame that fits in the buffer but whose pieces don't is refused as `too-slow`, with
-  `needs-link=none`.
+- With `link=`, a frame that fits in the buffer but whose pieces don't is refused as
+  `buffer-too-small`. That's the reason even if `needs-buffer` is `none` too.
 - With `link=`, `peak` may be under 100, though `link=` can't be. `needs-link=` is always in range.
 - A `hold` has arrived with a `play` if it's the next line, and all of it is there when `playing` is
   sent. If its frame is out of range there's no hold, so the film is sent as planned.

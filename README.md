@@ -107,7 +107,8 @@ that doesn't fit.
 the viewer waited. The reason is `frame-too-large` if that frame alone is larger than the buffer.
 With `link=`, the line goes on with `needs-link=RATE needs-buffer=BYTES`. Each is the least value of
 that field at which the request, otherwise unchanged, would be accepted, or `none` if no value in its
-range would do.
+range would do. With `needs-link=none`, no signal would help, so `buffer-too-small` takes the place of
+`too-slow`.
 
 **Errors.** `error unknown-film` and `error bad-FIELD min=N max=N` leave the connection open.
 `bye bad-command`, `bye idle`, `bye full` and `bye shutting-down` close it.
@@ -121,7 +122,8 @@ way of sending those pieces over that link, with the jitter to spare at both end
 - *Refusals.* If a film is refused, no schedule or delay could play it up to and including the frame
   that's named, and one could play all the frames before that. With `link=`, the film is accepted
   with the link or the buffer that the refusal gives, or with more, and never with less. `none`
-  means that no value in range is accepted.
+  means that no value in range is accepted. With `link=`, the reason is only `too-slow` if a faster
+  link would be accepted, and only `buffer-too-small` if no link would be.
 - *The plan.* A film that isn't refused always gets a plan. Its curve covers every frame by its
   playing time, and never exceeds the buffer or the speed. No schedule with that delay has a lower
   peak, in whole bytes a second. It only speeds up where there's no room for more, and only slows

@@ -32,9 +32,10 @@ pub data Order { viewing: Viewing, speed: Speed, delay: Delay }
 pub type Problem = unknown_film | out_of_range(field: Text, low: Int, high: Int)
 
 // What a refusal blames.
-pub table Reason  | word: Str {
-  frame_too_large | "frame-too-large"
-  too_slow        | "too-slow"
+pub table Reason   | word: Str {
+  frame_too_large  | "frame-too-large"
+  buffer_too_small | "buffer-too-small"
+  too_slow         | "too-slow"
 }
 
 pub fn parse_command(line: [u8]) -> Command? {
@@ -217,8 +218,9 @@ pub fn holding_line(sent: Offset?) -> Text {
 
 pub fn stalled_line(sent: Offset) -> Text { "stalled sent={sent}\n" }
 
-pub fn reason_for(viewing: Viewing, refusal: Refusal, _remedy: Remedy?) -> Reason {
-  if viewing.film.size_of(refusal.frame) > viewing.buffer { :frame_too_large } else { :too_slow }
+pub fn reason_for(viewing: Viewing, refusal: Refusal, remedy: Remedy?) -> Reason {
+  if viewing.film.size_of(refusal.frame) > viewing.buffer { return :frame_too_large }
+  if remedy is some(needs) and needs.link is none { :buffer_too_small } else { :too_slow }
 }
 
 pub fn refusal_line(viewing: Viewing, refusal: Refusal, remedy: Remedy?) -> Text {

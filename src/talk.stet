@@ -131,6 +131,14 @@ fn plan_or_refuse(edit connection: listener.Connection, films: Catalog, request:
     }
   }
 
+  // They're only told that their buffer is too small if no link would be.
+  claim before protocol.refusal_line(viewing, refusal, remedy) {
+    if protocol.reason_for(viewing, refusal, remedy) is :buffer_too_small {
+      viewing.transport is :pieces(_)
+        and every link in 100..max_speed + 1 { not viewing.can_keep_up(link) }
+    }
+  }
+
   order = request.check(films) catch problem {
     connection.send(protocol.problem_line(problem))
     return none
