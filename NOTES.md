@@ -45,7 +45,8 @@ None.
   `buffer-too-small`. That's the reason even if `needs-buffer` is `none` too.
 - With `link=`, `peak` may be under 100, though `link=` can't be. `needs-link=` is always in range.
 - A `hold` has arrived with a `play` if it's the next line, and all of it is there when `playing` is
-  sent. If its frame is out of range there's no hold, so the film is sent as planned.
+  sent. If its frame is out of range there's no hold, so the film is sent as planned. Pieces of an
+  earlier plan on that connection can still come before `playing`.
 - A hold stops when the phone is full, and no line says so. It never cuts a piece to fill the last
   of the buffer.
 - A hold that has filled the phone is still a hold, so `hold` and `pause` are answered with `sent=`.

@@ -1,5 +1,7 @@
 # Reviews
 
+Items 1, 2, 5, 7, 8 and 9 below have since been settled or fixed. The others are still open.
+
 ## 2027-01-07, at 312e31e, after `hold` was added
 
 **No bug found.** All of this was tried on the built server, over real sockets.
