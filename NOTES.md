@@ -5,26 +5,23 @@ None.
 
 ## Rules that must always hold
 1. My film never runs dry: the plan has all of each frame on my phone by the time that it plays.
-2. My phone never overflows: the plan never has it hold more than the buffer that I named. That
-   goes for a hold too, in which no frame leaves the buffer.
+2. My phone never overflows: the plan never has it hold more than the buffer that I named.
 3. The plan never needs more than my speed, and no other schedule has a lower peak rate.
 4. I'm told the shortest starting delay that my connection permits.
-5. I'm only refused a film that no schedule could play, and I'm told the first frame that would fail.
-6. Within a plan, I get each byte once, in order and with a checksum, at the pace of the plan.
-7. After a pause or an outage I carry on from the byte that I have, and these rules still hold.
-8. With `link=`, these rules hold on the link that I named, for whole pieces with their headers, and
+5. Within a plan, I get each byte once, in order and with a checksum, at the pace of the plan.
+6. I'm only refused a film that no schedule could play, and I'm told the first frame that would fail.
+   With `link=`, I'm accepted with the link or the buffer that the refusal gives, and not with less,
+   and I'm only told `too-slow` if a faster link would be accepted.
+7. During a hold, no frame leaves my buffer, and rules 2 and 5 still apply, so no piece comes sooner
+   than planned. If my `hold` arrives with my `play`, I'm never sent a piece that doesn't fit.
+8. After a pause or an outage I carry on from the byte that I have, with no need for a `pause` first,
+   and these rules still hold. A film that I'm accepted for from its first byte is never refused
+   later on, with the same link, jitter and buffer.
+9. With `link=`, these rules hold on the link that I named, for whole pieces with their headers, and
    with any jitter up to what I named.
-9. With the link or the buffer that a refusal gives, I'm accepted, and with less I'm not.
-10. A film that I'm accepted for from its first byte is never refused later on, with the same link,
-    jitter and buffer.
-11. During a hold, no piece comes sooner than planned, and I still get bytes once, in order and with
-    a checksum.
-12. With `speed=`, a plan's last point is when the last frame plays, even if the final frames are
+10. With `speed=`, a plan's last point is when the last frame plays, even if the final frames are
     empty or there's nothing left to send.
-13. If my `hold` arrives with my `play`, I'm never sent a piece that doesn't fit.
-14. Carrying on never needs a `pause` first.
-15. A server that starts can answer any `plan` or `play` of a listed film, if I'm alone on it.
-16. With `link=`, I'm only told `too-slow` if a faster link would be accepted.
+11. A server that starts can answer any `plan` or `play` of a listed film, if I'm alone on it.
 
 ## Other rules
 - Films are read once, at the start. A bad file or name stops the server, with exit code 1.
