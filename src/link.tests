@@ -1,30 +1,22 @@
 // These tests run the real main, for phones that name their link.
-import server/scenarios { write_bytes }
+import server/scenarios
 import ./footage { Footage }
-import ./main
 import ./phone { Phone }
+import ./scene { Folder, plan_reply, send, with_server }
 
 with scenarios
 
 const lagos_chase: [u8] = embed "../films/lagos-chase.film"
 
-fn with_server(scenario: fn()) {
-  scenarios.run(
-    main.main,
-    settings: ["--listen", "127.0.0.1:8090", "--films", "films"],
-    files: [
-      ("films/a.film", "fps 1\n1400 1400 4200 1400\n"),
-      ("films/b.film", "fps 2\n1000 1000 1000\n"),
-      ("films/c.film", "fps 1\n1000 1000 0 0\n"),
-      ("films/d.film", "fps 1\n" + "1400 ".repeat(6)),
-      ("films/h.film", "fps 1\n700 700\n"),
-      ("films/lagos-chase.film", lagos_chase.utf8_lossy()),
-    ],
-    scenario,
-  )
-}
+const films: Folder = [
+  ("a.film", "fps 1\n1400 1400 4200 1400\n"),
+  ("b.film", "fps 2\n1000 1000 1000\n"),
+  ("d.film", "fps 1\n" + "1400 ".repeat(6)),
+  ("h.film", "fps 1\n700 700\n"),
+  ("lagos-chase.film", lagos_chase.utf8_lossy()),
+]
 
-fn ask(line: Str) -> Text { write_bytes("phone", "{line}\n", 1s).bytes().utf8_lossy() }
+fn ask(line: Str) -> Text { send("phone", "{line}\n") }
 
 test "a link's plan gives its points as offsets in the film" {
   (request, summary, points) = each(
@@ -43,28 +35,7 @@ test "a link's plan gives its points as offsets in the film" {
     ("a link=3000 jitter=250 buffer=5600 frame=3 have=8400", "shortest=0 delay=0 peak=0", "0 8400"),
     ("b link=100 buffer=3000 delay=99000", "shortest=32000 delay=99000 peak=33", "0 0,100000 3000"),
   )
-  lines = points.split(',').map(point => "point {point}\n")
-  with_server(() => {
-    expect ask("plan {request}") == "plan {summary} points={lines.size}\n" + lines.join("")
-  })
-}
-
-test "the same film is planned as before with `speed=`" {
-  with_server(() => {
-    expect ask("plan a speed=3000 buffer=4200")
-      .starts_with("plan shortest=467 delay=467 peak=2998 points=4\n")
-  })
-}
-
-test "with `speed=`, the last point is when the last frame plays, though the film came sooner" {
-  (request, summary, points) = each(
-    ("c speed=1000 buffer=2000", "shortest=1000 delay=1000 peak=1000", "0 0,2000 2000,4000 2000"),
-    ("d speed=1400 buffer=8400 frame=1 have=8400", "shortest=0 delay=0 peak=0", "0 8400,4000 8400"),
-  )
-  lines = points.split(',').map(point => "point {point}\n")
-  with_server(() => {
-    expect ask("plan {request}") == "plan {summary} points={lines.size}\n" + lines.join("")
-  })
+  with_server(films, () => { expect ask("plan {request}") == plan_reply(summary, points) })
 }
 
 test "a link's refusal says what link or buffer would do" {
@@ -87,15 +58,9 @@ test "a link's refusal says what link or buffer would do" {
       272878,
     ),
   )
-  with_server(() => {
+  with_server(films, () => {
     expect ask("{command} {request}")
       == "refused frame={frame} reason={reason} needs-link={link} needs-buffer={buffer}\n"
-  })
-}
-
-test "with `speed=`, a frame that fits in the buffer is only refused as too slow" {
-  with_server(() => {
-    expect ask("plan d speed=1000 buffer=1400") == "refused frame=1 reason=too-slow\n"
   })
 }
 
@@ -108,18 +73,18 @@ test "the link and then the jitter are checked where the speed is" {
     ("a link=100 jitter=-1 buffer=0", "bad-jitter min=0 max=60000"),
     ("a link=100000000 jitter=60000 buffer=0", "bad-buffer min=1 max=1000000000"),
   )
-  with_server(() => { expect ask("plan {request}") == "error {error}\n" })
+  with_server(films, () => { expect ask("plan {request}") == "error {error}\n" })
 }
 
 test "README.md's film is planned for a link with a second of jitter" {
-  with_server(() => {
+  with_server(films, () => {
     expect ask("plan lagos-chase link=24000 jitter=1000 buffer=262144 delay=5000")
       .starts_with("plan shortest=1063 delay=5000 peak=18626 ")
   })
 }
 
 test "a link's pieces wait until there's room for them" {
-  with_server(() => {
+  with_server(films, () => {
     var phone = Phone("phone")
     phone.send("play a link=3000 jitter=250 buffer=4200\n", listen_for: 5s)
     expect phone.lines == ["playing shortest=750 delay=750 peak=3000 from=0", "done sent=8400"]
@@ -130,7 +95,7 @@ test "a link's pieces wait until there's room for them" {
 }
 
 test "a link carries on from the middle of a piece, with the same bytes" {
-  with_server(() => {
+  with_server(films, () => {
     var phone = Phone { ..Phone("phone"), film: Footage("a").read(0, 3500) }
     phone.send("play a link=3000 jitter=250 buffer=5600 frame=2 have=3500\n", listen_for: 5s)
     expect phone.lines == ["playing shortest=1517 delay=1517 peak=3000 from=3500", "done sent=8400"]

@@ -1,36 +1,24 @@
-// These tests run the real main on a simulated network and clock.
+// These tests run the real main on a simulated network and clock. Their phones name a `speed=`, and
+// link.tests has those that name a `link=`.
 import tasks
 import server/scenarios { checkpoint, close, run_command, send_sigterm, start, wait, write_bytes }
 import ./footage { Footage }
 import ./phone { Phone }
+import ./scene { Folder, plan_reply, send, with_server }
 
 with scenarios
 
-// One frame a second, with an action scene in frames 4 and 5.
-const chase = "fps 1\n1000 1000 1000 1000 5000 5000 1000 1000\n"
-
-fn with_server(scenario: fn()) {
-  scenarios.run(
-    main,
-    settings: ["--listen", "127.0.0.1:8090", "--films", "films"],
-    files: [
-      ("films/chase.film", chase),
-      ("films/heavy.film", "fps 1\n" + "30000 ".repeat(8)),
-      ("films/long.film", "fps 1\n" + "100 ".repeat(100)),
-      ("films/still.film", "fps 25\n700\n"),
-      ("films/notes.txt", "This isn't a film."),
-    ],
-    scenario,
-  )
-}
-
-// Sends text on the named connection, which stays open, and returns what arrives within a second.
-fn send(connection: Str, text: Str) -> Text {
-  write_bytes(connection, text, 1s).bytes().utf8_lossy()
-}
+// `chase` has an action scene in frames 4 and 5.
+const films: Folder = [
+  ("chase.film", "fps 1\n1000 1000 1000 1000 5000 5000 1000 1000\n"),
+  ("heavy.film", "fps 1\n" + "30000 ".repeat(8)),
+  ("long.film", "fps 1\n" + "100 ".repeat(100)),
+  ("still.film", "fps 25\n700\n"),
+  ("notes.txt", "This isn't a film."),
+]
 
 test "the films in the folder are listed" {
-  with_server(() => {
+  with_server(films, () => {
     expect send("phone", "films\r\n").lines() == [
       "films 4",
       "film chase fps=1 frames=8 bytes=16000",
@@ -42,7 +30,7 @@ test "the films in the folder are listed" {
 }
 
 test "a phone can ask for the frames' sizes" {
-  with_server(() => {
+  with_server(films, () => {
     expect send("phone", "sizes chase\n") == "sizes 1000 1000 1000 1000 5000 5000 1000 1000\n"
     expect send("phone", "sizes chase frame=5\n") == "sizes 5000 1000 1000\n"
     expect send("phone", "sizes chase frame=8\n") == "error bad-frame min=0 max=7\n"
@@ -51,7 +39,7 @@ test "a phone can ask for the frames' sizes" {
 }
 
 test "a plan gives the shortest delay, the peak rate and the curve" {
-  with_server(() => {
+  with_server(films, () => {
     expect send("phone", "plan chase speed=2000 buffer=8000\n").lines() == [
       "plan shortest=2000 delay=2000 peak=2000 points=3",
       "point 0 0",
@@ -61,8 +49,42 @@ test "a plan gives the shortest delay, the peak rate and the curve" {
   })
 }
 
+// The first film has a frame that takes all of the buffer. The others have all come before their
+// last frame plays.
+test "a plan counts only the film's bytes, and ends as the last frame plays" {
+  (sizes, fields, summary, points) = each(
+    (
+      "1400 1400 4200 1400",
+      "speed=3000 buffer=4200",
+      "shortest=467 delay=467 peak=2998",
+      "0 0,467 1400,2467 7000,3467 8400",
+    ),
+    (
+      "1000 1000 0 0",
+      "speed=1000 buffer=2000",
+      "shortest=1000 delay=1000 peak=1000",
+      "0 0,2000 2000,4000 2000",
+    ),
+    (
+      "1400 1400 1400 1400 1400 1400",
+      "speed=1400 buffer=8400 frame=1 have=8400",
+      "shortest=0 delay=0 peak=0",
+      "0 8400,4000 8400",
+    ),
+  )
+  with_server([("film.film", "fps 1\n{sizes}")], () => {
+    expect send("phone", "plan film {fields}\n") == plan_reply(summary, points)
+  })
+}
+
+test "a frame that fits in the buffer is only refused as too slow" {
+  with_server([("d.film", "fps 1\n" + "1400 ".repeat(6))], () => {
+    expect send("phone", "plan d speed=1000 buffer=1400\n") == "refused frame=1 reason=too-slow\n"
+  })
+}
+
 test "a viewer may ask for a longer delay, but never gets one that's too short" {
-  with_server(() => {
+  with_server(films, () => {
     expect send("phone", "plan chase delay=5000 speed=5000 buffer=9000\n")
       .starts_with("plan shortest=200 delay=5000 peak=1400 ")
     expect send("phone", "plan chase delay=199 speed=5000 buffer=9000\n")
@@ -85,14 +107,14 @@ test "a request that can't be met says why, and leaves the connection open" {
     ("chase speed=2000 buffer=8000 frame=2 have=10001", "error bad-have min=2000 max=10000"),
     ("chase speed=2000 buffer=8000 frame=7 have=16001", "error bad-have min=15000 max=16000"),
   )
-  with_server(() => {
+  with_server(films, () => {
     expect send("phone", "plan {request}\n") == "{reply}\n"
     expect send("phone", "films\n").starts_with("films ")
   })
 }
 
 test "a film arrives whole, in checked pieces, at the pace of its plan" {
-  with_server(() => {
+  with_server(films, () => {
     var phone = Phone("phone")
     phone.send("play chase speed=2000 buffer=8000\n", listen_for: 10s)
     expect phone.lines == ["playing shortest=2000 delay=2000 peak=2000 from=0", "done sent=16000"]
@@ -111,7 +133,7 @@ test "a film arrives whole, in checked pieces, at the pace of its plan" {
 }
 
 test "a film that's played with a longer delay is sent at the lower peak" {
-  with_server(() => {
+  with_server(films, () => {
     var phone = Phone("phone")
     phone.send("play chase speed=5000 buffer=9000 delay=5000\n", listen_for: 15s)
     expect phone.lines == ["playing shortest=200 delay=5000 peak=1400 from=0", "done sent=16000"]
@@ -135,7 +157,7 @@ test "play and plan give the same answer for the same fields" {
     each("", "delay=1", "delay=5000"),
     each("", "frame=3", "have=2500", "frame=3 have=2500", "frame=3 have=4500"),
   ].join(" ")
-  with_server(() => {
+  with_server(films, () => {
     planned = send("planning", "plan chase {fields}\n")
     played = send("playing", "play chase {fields}\n")
     if planned.words().list() is ["plan", shortest, delay, peak, _, "point", "0", from, ..] {
@@ -147,7 +169,7 @@ test "play and plan give the same answer for the same fields" {
 }
 
 test "a refused film isn't sent" {
-  with_server(() => {
+  with_server(films, () => {
     var phone = Phone("phone")
     phone.send("play chase speed=1999 buffer=8000\n", listen_for: 10s)
     expect phone.lines == ["refused frame=5 reason=too-slow"] and phone.film.is_empty()
@@ -155,7 +177,7 @@ test "a refused film isn't sent" {
 }
 
 test "a viewer may be silent for all of a film, and then ask for another" {
-  with_server(() => {
+  with_server(films, () => {
     var phone = Phone("phone")
     phone.send("play long speed=100 buffer=100\n", listen_for: 110s)
     expect phone.film.size == 10_000 and phone.lines.last() == "done sent=10000"
@@ -164,7 +186,7 @@ test "a viewer may be silent for all of a film, and then ask for another" {
 }
 
 test "a command that arrives slowly is answered, and doesn't disturb the film" {
-  with_server(() => {
+  with_server(films, () => {
     var quiet = Phone("quiet"), chatty = Phone("chatty")
     quiet.send("play chase speed=2000 buffer=8000\n", listen_for: 10s)
     chatty.send("play chase speed=2000 buffer=8000\nplan still ", listen_for: 2500ms)
@@ -175,7 +197,7 @@ test "a command that arrives slowly is answered, and doesn't disturb the film" {
 }
 
 test "a command that's left unfinished for a minute closes the connection, even during a film" {
-  with_server(() => {
+  with_server(films, () => {
     var phone = Phone("phone")
     phone.send("play long speed=100 buffer=100\npau", listen_for: 59s)
     expect phone.lines.size == 1
@@ -186,7 +208,7 @@ test "a command that's left unfinished for a minute closes the connection, even 
 
 test "a bad line during a film closes the connection at once" {
   line = each("hello\n", "x".repeat(258))
-  with_server(() => {
+  with_server(films, () => {
     var phone = Phone("phone")
     phone.send("play chase speed=2000 buffer=8000\n", listen_for: 500ms)
     phone.send(line, listen_for: 500ms)
@@ -195,7 +217,7 @@ test "a bad line during a film closes the connection at once" {
 }
 
 test "viewers who watch at once each get their own plan" {
-  with_server(() => {
+  with_server(films, () => {
     watched = simulate(only: [], () => tasks.map([2000, 4000, 5000], speed => {
       var phone = Phone("phone-{speed}")
       phone.send("play chase speed={speed} buffer=8000\n", listen_for: 10s)
@@ -213,7 +235,7 @@ test "viewers who watch at once each get their own plan" {
 
 // This one is short, so that it's tried in many more orders.
 test "one viewer's pause doesn't stop another's film" {
-  with_server(() => {
+  with_server(films, () => {
     play = "play still speed=7000 buffer=700\n"
     replies = simulate(
       only: [],
@@ -228,7 +250,7 @@ test "one viewer's pause doesn't stop another's film" {
 }
 
 test "one viewer's hold doesn't limit another's film" {
-  with_server(() => {
+  with_server(films, () => {
     phones = tasks.map([("watching", ""), ("holding", "hold frame=0\n")], ((name, then)) => {
       var phone = Phone(name)
       phone.send("play chase speed=2000 buffer=8000\n{then}", listen_for: 10s)
@@ -243,7 +265,7 @@ test "one viewer's hold doesn't limit another's film" {
 }
 
 test "a pause stops the film, and it's replanned from what the phone has" {
-  with_server(() => {
+  with_server(films, () => {
     var phone = Phone("phone")
     phone.send("play chase speed=2000 buffer=8000\n", listen_for: 3500ms)
     phone.send("pause\n", listen_for: 30s)
@@ -260,7 +282,7 @@ test "a pause stops the film, and it's replanned from what the phone has" {
 
 test "after the connection or the server is lost, the film carries on from the middle of a frame" {
   is_restarted = each(false, true)
-  with_server(() => {
+  with_server(films, () => {
     var phone = Phone("phone")
     phone.send("play chase speed=2000 buffer=9000\n", listen_for: 2500ms)
     close("phone")
@@ -275,7 +297,7 @@ test "after the connection or the server is lost, the film carries on from the m
 }
 
 test "a viewer can skip to a frame" {
-  with_server(() => {
+  with_server(films, () => {
     expect send("phone", "plan chase speed=1000 buffer=1000 frame=6\n").lines()
       == ["plan shortest=1000 delay=1000 peak=1000 points=2", "point 0 14000", "point 2000 16000"]
   })
@@ -284,7 +306,7 @@ test "a viewer can skip to a frame" {
 test "a replan that's refused or in error still stops the old plan" {
   (have, reply) =
     each((6000, "refused frame=5 reason=too-slow"), (999, "error bad-have min=1000 max=9000"))
-  with_server(() => {
+  with_server(films, () => {
     var phone = Phone("phone")
     phone.send("play chase speed=2000 buffer=8000\n", listen_for: 2500ms)
     phone.send("play chase speed=500 buffer=8000 frame=1 have={have}\n", listen_for: 10s)
@@ -293,7 +315,7 @@ test "a replan that's refused or in error still stops the old plan" {
 }
 
 test "a connection that stalls isn't flooded when it comes back" {
-  with_server(() => {
+  with_server(films, () => {
     var phone = Phone("phone")
     phone.send("play heavy speed=30000 buffer=30000\n", listen_for: 200ms)
     wait(20s)
@@ -338,7 +360,7 @@ test "a line that isn't a command closes the connection" {
     "hold frame=1 frame=1",
     "hold frame=next",
   )
-  with_server(() => {
+  with_server(films, () => {
     reply = write_bytes("phone", "{line}\nfilms\n", 1s)
     expect reply.bytes() == "bye bad-command\n"
     expect reply.is_closed()
@@ -348,12 +370,12 @@ test "a line that isn't a command closes the connection" {
 test "a line may have 256 bytes, and no more" {
   (size, reply) = each((256, "paused\n"), (257, "bye bad-command\n"))
   line = "pause".pad_end(size) + each("\n", "\r\n")
-  with_server(() => { expect send("phone", line) == reply })
+  with_server(films, () => { expect send("phone", line) == reply })
 }
 
 test "a silent viewer is disconnected after a minute, even in a pause" {
   commands = each("films\n", "play chase speed=2000 buffer=8000\npause\n")
-  with_server(() => {
+  with_server(films, () => {
     _ = send("phone", commands)
     wait(58s)
     expect send("phone", "") == ""
@@ -363,7 +385,7 @@ test "a silent viewer is disconnected after a minute, even in a pause" {
 }
 
 test "a shutdown doesn't wait for an idle viewer" {
-  with_server(() => {
+  with_server(films, () => {
     _ = send("phone", "films\n")
     since = checkpoint()
     send_sigterm()
@@ -374,7 +396,7 @@ test "a shutdown doesn't wait for an idle viewer" {
 }
 
 test "a shutdown doesn't wait for a hold that has filled the phone" {
-  with_server(() => {
+  with_server(films, () => {
     var phone = Phone("phone")
     phone.send("play chase speed=2000 buffer=8000\nhold frame=0\n", listen_for: 10s)
     since = checkpoint()
@@ -386,7 +408,7 @@ test "a shutdown doesn't wait for a hold that has filled the phone" {
 }
 
 test "a shutdown ends a film between two pieces" {
-  with_server(() => {
+  with_server(films, () => {
     var phone = Phone("phone")
     phone.send("play chase speed=2000 buffer=8000\n", listen_for: 500ms)
     since = checkpoint()
