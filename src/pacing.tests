@@ -1,7 +1,6 @@
-import ./film { Film }
 import ./link_model { LinkCase, Span }
 import ./model { Case, Model }
-import ./viewing { Viewing }
+import ./samples { ShortDelay, from_start }
 
 fn all_pieces(plan: Plan) -> List<Piece> {
   var pieces = List<Piece>(), offset = plan.viewing.have
@@ -14,8 +13,7 @@ fn all_pieces(plan: Plan) -> List<Piece> {
 }
 
 test "a long stretch is cut into pieces that are spread over it" {
-  film = Frozen.of(Film(1, [10_000, 0, 1000]))
-  plan = Plan(Viewing { film, buffer: 20_000, first_frame: 0, have: 0 }, 1000, 0)
+  plan = Plan(from_start([10_000, 0, 1000], buffer: 20_000), 1000, 0)
   expect all_pieces(plan).map(piece => (piece.send_at, piece.offset, piece.size)) == [
     (0, 0, 4096),
     (4096, 4096, 4096),
@@ -26,8 +24,7 @@ test "a long stretch is cut into pieces that are spread over it" {
 }
 
 test "a byte that takes several frames to arrive leaves before them" {
-  film = Frozen.of(Film(4, [0, 0, 0, 0, 1]))
-  plan = Plan(Viewing { film, buffer: 1, first_frame: 0, have: 0 }, 1, 0)
+  plan = Plan(from_start([0, 0, 0, 0, 1], buffer: 1, fps: 4), 1, 0)
   expect all_pieces(plan) == [Piece { offset: 0, size: 1, send_at: 0 }]
 }
 
@@ -83,8 +80,7 @@ test "a phone that allows for jitter doesn't overflow, even if it's `playing` th
 }
 
 test "a steady film fills all the room that's kept for jitter" {
-  film = Frozen.of(Film(25, List.filled(100, 640)))
-  plan = Plan(Viewing { film, buffer: 640, first_frame: 0, have: 0 }, 16_000, 0)
+  plan = Plan(from_start(List.filled(100, 640), buffer: 640, fps: 25), 16_000, 0)
 
   // `playing` comes a second late, and the phone waits another.
   arrived = all_pieces(plan).filter(piece => piece.send_at < 2000 + plan.delay)
@@ -92,13 +88,10 @@ test "a steady film fills all the room that's kept for jitter" {
 }
 
 test "on a link, pieces end at multiples of 1,400 bytes, wherever frames end" {
-  film = Frozen.of(Film(2, [1000, 1000, 1000]))
-  viewing = Viewing { film, buffer: 3000, first_frame: 0, have: 0, transport: :pieces(0) }
+  viewing = from_start([1000, 1000, 1000], buffer: 3000, transport: :pieces(0), fps: 2)
   expect all_pieces(Plan(viewing, 1500, 0)).map(piece => (piece.send_at, piece.offset, piece.size))
     == [(0, 0, 1400), (1000, 1400, 1400), (2000, 2800, 200)]
 }
-
-type ShortDelay = Int where 0 <= it <= 3000
 
 test "on a link, a phone neither overflows nor runs dry, however the jitter falls" (
   case: LinkCase,

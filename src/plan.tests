@@ -1,37 +1,34 @@
 import random
-import ./film { Film, FrameSize, Offset }
+import ./film { FrameSize }
 import ./link_model { LinkCase }
 import ./model { Case }
-
-fn chase(buffer: Int, first_frame: Int = 0, have: Offset = 0) -> Viewing {
-  film = Film(1, [1000, 1000, 1000, 1000, 5000, 5000, 1000, 1000])
-  Viewing { film: Frozen.of(film), buffer, first_frame, have }
-}
+import ./samples { ShortDelay, chase, from_start }
 
 fn Plan.corners(self) -> List<(Int, Int)> {
   @curve.corners.map(corner => (corner.time, corner.offset))
 }
 
 test "a plan works ahead of the action scene, and eases off after it" {
-  plan = Plan(chase(buffer: 8000), 2000, 0)
+  plan = Plan(from_start(chase, buffer: 8000), 2000, 0)
   expect (plan.shortest_delay, plan.delay, plan.peak_rate) == (2000, 2000, 2000)
   expect plan.corners() == [(0, 0), (7000, 14_000), (9000, 16_000)]
 }
 
 test "a longer wait lowers the peak, until the buffer is the limit" {
-  expect Plan(chase(buffer: 9000), 5000, 0).peak_rate == 5000
-  expect Plan(chase(buffer: 9000), 5000, 1000).peak_rate == 2334
-  expect Plan(chase(buffer: 9000), 5000, 5000).peak_rate == 1400
-  expect Plan(chase(buffer: 9000), 5000, max_delay).peak_rate == 1000
+  expect Plan(from_start(chase, buffer: 9000), 5000, 0).peak_rate == 5000
+  expect Plan(from_start(chase, buffer: 9000), 5000, 1000).peak_rate == 2334
+  expect Plan(from_start(chase, buffer: 9000), 5000, 5000).peak_rate == 1400
+  expect Plan(from_start(chase, buffer: 9000), 5000, max_delay).peak_rate == 1000
 }
 
 test "a phone that has the rest of the film is sent nothing" {
-  plan = Plan(chase(buffer: 8000, first_frame: each(6, 7), have: 16_000), 1, 0)
+  viewing = Viewing { ..from_start(chase, buffer: 8000), first_frame: each(6, 7), have: 16_000 }
+  plan = Plan(viewing, 1, 0)
   expect (plan.delay, plan.peak_rate) == (0, 0)
 }
 
 test "the check rejects a curve that's a byte out" {
-  viewing = Viewing { film: Frozen.of(Film(1, [5, 5, 5])), buffer: 7, first_frame: 0, have: 0 }
+  viewing = from_start([5, 5, 5], buffer: 7)
   (start, first, last, is_right) = each(
     (0, 5, 15, true),
     (0, 7, 15, true),
@@ -48,13 +45,11 @@ test "the check rejects a curve that's a byte out" {
 }
 
 test "the check rejects a curve that's part of a byte over the buffer" {
-  viewing = Viewing { film: Frozen.of(Film(1, [5, 5])), buffer: 7, first_frame: 0, have: 0 }
+  viewing = from_start([5, 5], buffer: 7)
   (time, is_right) = each((1429, true), (1428, false))
   curve = Curve.through([Point { time: 0, offset: 0 }, Point { time, offset: 10 }])
   expect is_safe_curve(viewing, 1000, curve else panic("it's a valid curve")) == is_right
 }
-
-type ShortDelay = Int where 0 <= it <= 3000
 
 test "a simulated phone plays the plan, and nothing slower" (case: Case, wanted: ShortDelay) {
   model = case.model()
@@ -83,20 +78,18 @@ test "long films with key frames and uneven scenes always pass the plan's checks
   }
 
   buffer = each(18_000, 60_000, 1_000_000)
-  viewing = Viewing { film: Frozen.of(Film(24, sizes)), buffer, first_frame: 0, have: 0 }
+  viewing = from_start(sizes, buffer, fps: 24)
   expect Plan(viewing, 500_000, each(0, 4000)).curve.corners.last()?.offset == sizes.sum()
 }
 
 test "on a link, the curve ends when the last piece is due, though more frames follow" {
-  film = Frozen.of(Film(1, [1400, 1, 1000, 0]))
-  viewing = Viewing { film, buffer: 5000, first_frame: 0, have: 0, transport: :pieces(100) }
+  viewing = from_start([1400, 1, 1000, 0], buffer: 5000, transport: :pieces(100))
   expect Plan(viewing, 1500, 0).corners() == [(0, 0), (1000, 1500), (2000, 2601)]
   expect Plan(Viewing { ..viewing, have: 2401 }, 1500, each(0, 5000)).corners() == [(0, 2401)]
 }
 
 test "the check holds a curve to both ends of the jitter" {
-  film = Frozen.of(Film(1, [1400, 1400]))
-  viewing = Viewing { film, buffer: 1400, first_frame: 0, have: 0, transport: :pieces(100) }
+  viewing = from_start([1400, 1400], buffer: 1400, transport: :pieces(100))
   (crossed, resumed, is_right) = each((900, 1100, true), (901, 1100, false), (900, 1099, false))
   corners = [(0, 0), (crossed, 1500), (resumed, 1500), (1900, 3000)]
   curve = Curve.through(corners.map(((time, offset)) => Point { time, offset }))

@@ -1,11 +1,10 @@
-import ./film { Film, FrameSize }
+import ./film { FrameSize }
 import ./link_model { LinkCase, LinkModel }
 import ./model { Model }
+import ./samples { from_start }
 
 fn remedy(sizes: [FrameSize], link: Speed, jitter: Int, buffer: Buffer) -> (Speed?, Buffer?) {
-  film = Frozen.of(Film(1, sizes))
-  viewing = Viewing { film, buffer, first_frame: 0, have: 0, transport: :pieces(jitter) }
-  found = Remedy(viewing, link)
+  found = Remedy(from_start(sizes, buffer, :pieces(jitter)), link)
   (found.link, found.buffer)
 }
 

@@ -1,12 +1,7 @@
-import ./film { FrameSize, max_frames, max_frame_size }
+import ./film { max_frames, max_frame_size }
 import ./link_model { LinkCase }
 import ./model { Case }
-
-fn from_start(sizes: [FrameSize], buffer: Buffer) -> Viewing {
-  Viewing { film: Frozen.of(Film(1, sizes)), buffer, first_frame: 0, have: 0 }
-}
-
-const chase: List<FrameSize> = [1000, 1000, 1000, 1000, 5000, 5000, 1000, 1000]
+import ./samples { chase, from_start }
 
 test "a slower connection has to wait longer" {
   viewing = from_start(chase, 20_000)
@@ -44,28 +39,27 @@ test "the delay and the refusal agree with a simulated phone" (case: Case) {
   expect delay == 0 or model.first_late_frame(case.speed, delay - 1) is not none
 }
 
-fn on_link(sizes: [FrameSize], buffer: Buffer, jitter: Int) -> Viewing {
-  Viewing { ..from_start(sizes, buffer), transport: :pieces(jitter) }
-}
-
 test "on a link, a frame waits for the whole of its last piece, the headers and the jitter" {
-  expect on_link([1400, 1400], 2800, 0).shortest_delay(1500) == 1000
-  expect on_link([1, 2799], 2800, 0).shortest_delay(1500) == 1000
-  expect on_link([1401, 1399], 2800, 0).shortest_delay(1500) == 2000
-  expect on_link([1401, 1399], 2800, 250).shortest_delay(1500) == 2250
+  expect from_start([1400, 1400], 2800, :pieces(0)).shortest_delay(1500) == 1000
+  expect from_start([1, 2799], 2800, :pieces(0)).shortest_delay(1500) == 1000
+  expect from_start([1401, 1399], 2800, :pieces(0)).shortest_delay(1500) == 2000
+  expect from_start([1401, 1399], 2800, :pieces(250)).shortest_delay(1500) == 2250
 }
 
 test "on a link, jitter comes off both ends of the time between two frames" {
-  expect on_link([1400, 1400], 1400, 250).shortest_delay(3000) == 750
-  expect on_link([1400, 1400], 1400, 251).shortest_delay(3000) fails Refusal { frame: 1 }
+  expect from_start([1400, 1400], 1400, :pieces(250)).shortest_delay(3000) == 750
+  expect from_start([1400, 1400], 1400, :pieces(251)).shortest_delay(3000) fails Refusal {
+    frame: 1,
+  }
 }
 
 test "the largest numbers don't overflow on a link" {
-  viewing = on_link(List.filled(max_frames, max_frame_size), max_buffer, 0)
+  viewing = from_start(List.filled(max_frames, max_frame_size), max_buffer, :pieces(0))
   expect viewing.shortest_delay(max_speed) == 108
   expect viewing.shortest_delay(100) fails Refusal { frame: 100 }
-  expect on_link(List.filled(100, max_frame_size), max_buffer, 60_000).shortest_delay(100)
-    == 10 * (max_buffer + 100 * 714_286) + 60_000 - 99_000
+
+  longest_wait = from_start(List.filled(100, max_frame_size), max_buffer, :pieces(60_000))
+  expect longest_wait.shortest_delay(100) == 10 * (max_buffer + 100 * 714_286) + 60_000 - 99_000
 }
 
 test "on a link, the delay and the refusal agree with a simulated phone" (case: LinkCase) {
