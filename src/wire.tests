@@ -11,6 +11,9 @@ import ./film { Film }
 import ./footage { Footage }
 import ./talk
 
+// How long `playing` may take once a backlog has cleared, which the server looks at every 10 ms.
+pub const after_backlog = 11ms
+
 const port = 9000
 const max_reply_size = 10_000
 const never_woken = tasks.Notify.new()
@@ -85,13 +88,24 @@ fn serve(films: Catalog, sigterm_ms: Int) {
 
 pub type Message = piece(offset: Int, size: Int) | line(Text)
 
-pub unique type Wire { socket: net.Conn, connection: Connection }
+// A message, and when it came by the wire's clock.
+pub type Timed = (Int, Message)
+
+// A viewer's end of a connection. Like a phone's, its clock starts whenever `playing` comes.
+pub unique type Wire { socket: net.Conn, connection: Connection, started: MonotonicTime }
 
 pub fn Wire.new() -> Wire {
   Arrived.reset()
   socket = net.connect("127.0.0.1", port)
   connection = listener.wrap_outgoing(socket.id(), forever)
-  Wire { socket, connection }
+  Wire { socket, connection, started: Clock.monotonic() }
+}
+
+// The time on the wire's clock, in milliseconds.
+pub fn Wire.now(self) -> Int {
+  elapsed = Clock.monotonic() - @started
+  expect elapsed == 1ms * elapsed.ms()
+  elapsed.ms()
 }
 
 pub fn Wire.send(edit self, line: Str) {
@@ -111,12 +125,47 @@ pub fn Wire.next(edit self, timeout: Duration) -> Message? {
   if @connection.wait_for_input_or(never_woken, timeout, () => false) is not :input { return none }
   line = @connection.read_line(max_reply_size).utf8_lossy()
   Arrived.add(line.size + 1)
+  if line.starts_with("playing ") { @started = Clock.monotonic() }
   ["piece", offset, size, checksum] = line.words().list() else return :line(line)
   bytes = @connection.read_exact(number(size))
   Arrived.add(bytes.size)
   expect bytes == Footage("film").read(number(offset), bytes.size)
   expect checksum == crc.crc32(0, bytes).hex(8)
   :piece(number(offset), bytes.size)
+}
+
+// Returns none if nothing comes by this time on the wire's clock.
+pub fn Wire.next_by(edit self, time: Int) -> Timed? {
+  message = try @next(1ms * (time - @now()))
+  (@now(), message)
+}
+
+// Returns all that comes by this time on the wire's clock.
+pub fn Wire.listen_until(edit self, time: Int) -> List<Timed> {
+  var heard = List<Timed>()
+  while @next_by(time) is some(timed) { heard.push(timed) }
+  heard
+}
+
+// Returns the reply, which has to be the next thing that comes.
+pub fn Wire.ask(edit self, command: Str) -> Text {
+  @send(command)
+  some(:line(reply)) = @next(1ms) else panic("there's no reply")
+  reply
+}
+
+// Returns the next reply, and all that came ahead of it: the film's pieces, its `done` or
+// `stalled`, and any pages of sizes.
+pub fn Wire.skip_to_reply(edit self, timeout: Duration) -> (Text, List<Timed>) {
+  var ahead = List<Timed>()
+  loop {
+    message = @next(timeout) else panic("there's no reply")
+    if message is :line(line) and line.cut(' ').0 is not "done" | "stalled" | "sizes" {
+      return (line, ahead)
+    }
+
+    ahead.push((@now(), message))
+  }
 }
 
 fn number(word: Str) -> Int { word.to_int() else panic("{word} isn't a number") }
