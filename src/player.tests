@@ -5,16 +5,15 @@
 import tasks
 import ./model { Model }
 import ./viewing { max_delay }
-import ./wire { Wire }
+import ./wire { Timed, Wire, after_backlog }
 
 pub unique type Player { wire: Wire, pub readonly model: Model }
 
-// One plan, as it's played. Its times are in milliseconds since `playing` came.
+// One plan, as it's played. Its times are on the wire's clock.
 pub type Playback {
   from: Model,
   delay: Int,
   peak: Int,
-  started: MonotonicTime,
   sent: Int,
   carried: Int,  // how far the slow link has got, in millibytes
   carried_at: Int = 0,
@@ -37,7 +36,7 @@ pub fn Player.play(
   play = "play film speed={speed} buffer={buffer} delay={wanted_delay} frame={frame} have={have}"
   @wire.send(if wants_sizes { "sizes film frame={frame}\n{play}" } else { play })
   if has_backlog { _ = tasks.sleep(backlog_time) }
-  reply = @skip_to_reply()
+  (reply, _) = @wire.skip_to_reply(after_backlog)
   if @model.first_late_frame(speed, max_delay) is some(late) {
     expect reply == "refused frame={late} reason=too-slow"
     return none
@@ -47,23 +46,7 @@ pub fn Player.play(
   delay = max(shortest, wanted_delay)
   peak = least(rate => @model.first_late_frame(rate, delay) is none)
   expect reply == "playing shortest={shortest} delay={delay} peak={peak} from={have}"
-  Playback {
-    from: @model,
-    delay,
-    peak,
-    started: Clock.monotonic(),
-    sent: have,
-    carried: 1000 * have,
-  }
-}
-
-// Drops what's left of the plan before, and any sizes.
-fn Player.skip_to_reply(edit self) -> Text {
-  loop {
-    message = @wire.next(11ms) else panic("there's no reply")  // It looks at its backlog every 10.
-    :line(line) = message else continue
-    if line.cut(' ').0 is not "stalled" | "done" | "sizes" { return line }
-  }
+  Playback { from: @model, delay, peak, sent: have, carried: 1000 * have }
 }
 
 // The least number that's enough, given that any larger one is too.
@@ -80,30 +63,20 @@ pub fn least(is_enough: fn(Int) -> Bool) -> Int {
 
 // Watches for this many thousandths of the plan. If all the film comes, it's played to its end.
 pub fn Player.watch(edit self, edit playback: Playback, thousandths: Int) {
-  until = playback.started + 1ms * (playback.end_time() * thousandths / 1000)
-  while not playback.is_all_sent and @wire.next(until - Clock.monotonic()) is some(message) {
-    match message {
-      :piece(offset, size) => @receive(edit playback, offset, size)
-      :line(line) => @finish(edit playback, line)
-    }
+  until = playback.end_time() * thousandths / 1000
+  while not playback.is_all_sent and @wire.next_by(until) is some(timed) {
+    @receive(edit playback, timed)
   }
 
-  if not playback.is_all_sent { @play_until(edit playback, playback.now()) }
+  if not playback.is_all_sent { @play_until(edit playback, @wire.now()) }
 }
 
 // The pieces that were on their way still arrive, and then nothing does.
 pub fn Player.pause(edit self, edit playback: Playback, duration: Duration) {
   @wire.send("pause")
-  loop {
-    match @wire.next(1ms) else panic("there's no reply") {
-      :piece(offset, size) => @receive(edit playback, offset, size)
-      :line(line) if line.starts_with("done ") => return @finish(edit playback, line)
-      :line(line) => {
-        expect line == "paused sent={playback.sent}"
-        break
-      }
-    }
-  }
+  (reply, ahead) = @wire.skip_to_reply(1ms)
+  for timed in ahead { @receive(edit playback, timed) }
+  expect reply == if playback.is_all_sent { "paused" } else { "paused sent={playback.sent}" }
 
   @model.have = playback.sent
   expect @wire.next(duration) is none
@@ -113,16 +86,23 @@ pub fn Player.pause(edit self, edit playback: Playback, duration: Duration) {
 pub fn Player.sit_out(edit self, playback: Playback, outage: Duration) {
   _ = tasks.sleep(outage)
   while @model.frame + 1 < @model.sizes.size
-      and playback.play_time(@model.frame) <= playback.now()
+      and playback.play_time(@model.frame) <= @wire.now()
       and @model.start_of(@model.frame + 1) <= @model.have {
     @model.frame += 1
   }
 }
 
-pub fn Player.reconnect(edit self) { @wire = Wire() }
+pub fn Player.reconnect(edit self) { @wire.reconnect() }
 
-fn Player.receive(edit self, edit playback: Playback, offset: Int, size: Int) {
-  @play_until(edit playback, playback.now())
+fn Player.receive(edit self, edit playback: Playback, timed: Timed) {
+  match timed {
+    (time, :piece(offset, size)) => @add_piece(edit playback, time, offset, size)
+    (_, :line(line)) => @finish(edit playback, line)
+  }
+}
+
+fn Player.add_piece(edit self, edit playback: Playback, time: Int, offset: Int, size: Int) {
+  @play_until(edit playback, time)
   expect offset == playback.sent
   expect offset + size - @model.start_of(@model.frame) <= @model.buffer
 
@@ -152,8 +132,6 @@ fn Playback.carry_until(edit self, time: Int) {
   @carried = min(@carried + @peak * (time - @carried_at), 1000 * @sent)
   @carried_at = time
 }
-
-fn Playback.now(self) -> Int { (Clock.monotonic() - @started).ms() }
 
 fn Playback.play_time(self, frame: Int) -> Int { @delay + @from.time_of(frame) }
 

@@ -1,16 +1,29 @@
+// When each piece leaves, on a connection that's slow, backed up or closing. Times are on the
+// wire's clock.
 import fake_net
 import ./film { Film }
-import ./wire { Arrived, Message, Tally, Wire, with_film }
+import ./wire { Arrived, Message, Tally, Timed, Wire, after_backlog, with_film }
 
 with fake_net, Arrived = Tally {}
 
-// A piece of 1,000 bytes is due every 100 ms, and the network has room for just one. The scenario
-// starts once the first has come.
+// A piece of 1,000 bytes is due every 100 ms.
+fn steady_film() -> Frozen<Film> { Frozen.of(Film(10, List.filled(50, 1000))) }
+
+const first_reply: Message = :line("playing shortest=100 delay=100 peak=10000 from=0")
+
+// The steady film from this piece on, and its `done`.
+fn rest_of_film(first: Int, time_of: fn(Int) -> Int) -> List<Timed> {
+  var rest = List<Timed>()
+  for piece in first..50 { rest.push((time_of(piece), :piece(1000 * piece, 1000))) }
+  rest + [(time_of(49), Message.line("done sent=50000"))]
+}
+
+// The network has room for just one piece. The scenario starts once the first has come.
 fn with_steady_film(scenario: fn(edit Wire)) {
-  with_film(Frozen.of(Film(10, List.filled(50, 1000))), 1100, () => {
+  with_film(steady_film(), 1100, () => {
     var wire = Wire()
     wire.send("play film speed=10000 buffer=20000")
-    expect wire.next(1s) == :line("playing shortest=100 delay=100 peak=10000 from=0")
+    expect wire.next(1s) == first_reply
     expect wire.next(1s) == :piece(0, 1000)
     scenario(edit wire)
   })
@@ -27,13 +40,7 @@ fn with_late_piece(lateness: Duration, scenario: fn(edit Wire)) {
 
 test "a server that's a second behind catches up, and then keeps to the plan" {
   with_late_piece(1s, wire => {
-    resumed = Clock.monotonic()
-    for piece in 3..50 {
-      expect wire.next(1s) == :piece(1000 * piece, 1000)
-      expect Clock.monotonic() - resumed == 100ms * max(piece - 13, 0)
-    }
-
-    expect wire.next(1s) == :line("done sent=50000")
+    expect wire.listen_until(9000) == rest_of_film(3, piece => max(100 * piece, 1300))
   })
 }
 
@@ -80,11 +87,9 @@ test "other commands are answered between pieces, and can't starve the film" {
   })
 }
 
-const first_reply: Message = :line("playing shortest=100 delay=100 peak=10000 from=0")
-
 // The phone asks for a new plan after an outage, in which 21 pieces have piled up.
 fn with_backlog(sigterm_ms: Int = 1 << 53, scenario: fn(edit Wire)) {
-  with_film(Frozen.of(Film(10, List.filled(50, 1000))), 100_000, sigterm_ms, () => {
+  with_film(steady_film(), 100_000, sigterm_ms, () => {
     var wire = Wire()
     wire.send("play film speed=10000 buffer=2000")
     expect wire.next(1s) == first_reply
@@ -106,22 +111,17 @@ test "a new plan that waits behind an outage's backlog doesn't overflow the phon
   time_per_piece = each(50ms, 59s)
   with_backlog(wire => {
     receive_backlog(edit wire, time_per_piece)
-    expect wire.next(11ms) == first_reply
-    started = Clock.monotonic()
-    for piece in 0..50 {
-      expect wire.next(1s) == :piece(1000 * piece, 1000)
-      expect Clock.monotonic() - started == 100ms * piece
-    }
+    expect wire.next(after_backlog) == first_reply
+    expect wire.listen_until(9000) == rest_of_film(0, piece => 100 * piece)
   })
 }
 
 test "after an outage, a new connection gets its plan at once, and none of the backlog" {
   with_backlog(wire => {
-    wire = Wire()
-    wire.send("play film speed=10000 buffer=2000 frame=5")
-    expect wire.next(1ms) == :line("playing shortest=100 delay=100 peak=10000 from=5000")
-    for piece in 5..50 { expect wire.next(1s) == :piece(1000 * piece, 1000) }
-    expect wire.next(1s) == :line("done sent=50000")
+    wire.reconnect()
+    expect wire.ask("play film speed=10000 buffer=2000 frame=5")
+      == "playing shortest=100 delay=100 peak=10000 from=5000"
+    expect wire.listen_until(9000) == rest_of_film(5, piece => 100 * (piece - 5))
   })
 }
 
@@ -152,19 +152,14 @@ test "a shutdown doesn't wait for a backlog" {
 test "a link's pieces each leave in the millisecond in which the curve begins them" {
   with_film(Frozen.of(Film(1, [1400, 1400, 4200, 1400])), 5000, () => {
     var wire = Wire()
-    wire.send("play film link=3000 jitter=250 buffer=5600 frame=2 have=3500")
-    expect wire.next(1s) == :line("playing shortest=1517 delay=1517 peak=3000 from=3500")
-    started = Clock.monotonic()
-    for (time, offset, size) in [
-      (0, 3500, 700),
-      (266, 4200, 1400),
-      (766, 5600, 1400),
-      (1267, 7000, 1400),
-    ] {
-      expect wire.next(1s) == :piece(offset, size)
-      expect Clock.monotonic() - started == 1ms * time
-    }
-
-    expect wire.next(1s) == :line("done sent=8400")
+    expect wire.ask("play film link=3000 jitter=250 buffer=5600 frame=2 have=3500")
+      == "playing shortest=1517 delay=1517 peak=3000 from=3500"
+    expect wire.listen_until(9000) == [
+      (0, :piece(3500, 700)),
+      (266, :piece(4200, 1400)),
+      (766, :piece(5600, 1400)),
+      (1267, :piece(7000, 1400)),
+      (1267, :line("done sent=8400")),
+    ]
   })
 }

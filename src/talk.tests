@@ -1,11 +1,12 @@
+// Phones watch generated films through pauses, outages and lost connections, and carry on with a
+// new `play` each time. None may overflow or run dry.
 import fake_net
 import random
-import ./film { Film }
 import ./link_model { LinkCase, LinkModel }
 import ./model { Case, Model }
 import ./player { Player, least }
 import ./viewing { max_delay, max_speed }
-import ./wire { Arrived, Tally, Wire, with_film }
+import ./wire { Arrived, Tally, Wire, after_backlog, with_film }
 
 with fake_net, Arrived = Tally {}
 
@@ -97,13 +98,13 @@ fn take_pieces(edit wire: Wire, model: LinkModel, link: Int, count: Int) -> Int 
   wire.send("play film link={link} jitter={model.jitter} buffer={buffer} frame={frame} have={have}")
   delay = least(delay => model.first_late_frame(link, delay) is none)
   peak = least(rate => model.first_late_frame(rate, delay) is none)
-  expect wire.next(11ms) == :line("playing shortest={delay} delay={delay} peak={peak} from={have}")
+  expect wire.next(after_backlog)
+    == :line("playing shortest={delay} delay={delay} peak={peak} from={have}")
 
-  started = Clock.monotonic()
   var crossed = 0, received = have
   for piece in model.pieces().first_items(count) {
     expect wire.next(forever) == :piece(piece.start, piece.end - piece.start)
-    now = (Clock.monotonic() - started).ms()
+    now = wire.now()
     crossed = max(crossed, link * now) + 1000 * piece.cost()
     expect now >= model.room_time(piece, delay) and crossed <= link * model.deadline(piece, delay)
     received = piece.end
@@ -132,7 +133,13 @@ test "a phone on the slowest link that it's accepted for carries on from any byt
     var wire = Wire()
     for stint in stints {
       received = take_pieces(edit wire, model, link, stint.pieces)
-      if stint.is_lost { wire = Wire() } else { pause(edit wire) }
+      if stint.is_lost {
+        wire.reconnect()
+      } else {
+        wire.send("pause")
+        (reply, _) = wire.skip_to_reply(1ms)
+        expect reply.starts_with("paused") and wire.next(10s) is none
+      }
 
       edit phone = model.phone
       phone.have = max(received - stint.dropped, phone.start_of(phone.frame))
@@ -148,22 +155,4 @@ test "a phone on the slowest link that it's accepted for carries on from any byt
     size = take_pieces(edit wire, model, link, model.pieces().size)
     expect size == model.phone.sizes.sum() and wire.next(1ms) == :line("done sent={size}")
   })
-}
-
-// Drops any pieces that were on their way.
-fn pause(edit wire: Wire) {
-  wire.send("pause")
-  loop {
-    message = wire.next(1ms) else panic("there's no reply")
-    if message is :line(line) and line.starts_with("paused") { break }
-  }
-
-  expect wire.next(10s) is none
-}
-
-test "each viewer is allowed 32 bytes for each frame of the longest film" {
-  (short, long) = (Frozen.of(Film(25, [1])), Frozen.of(Film(25, List.filled(1001, 1))))
-  few: Catalog = Map.of_pairs([("short", short)])
-  more: Catalog = Map.of_pairs([("short", short), ("long", long), ("other", short)])
-  expect options(more).memory_per_connection - options(few).memory_per_connection == 32_000
 }

@@ -101,6 +101,13 @@ pub fn Wire.new() -> Wire {
   Wire { socket, connection, started: Clock.monotonic() }
 }
 
+// Drops the connection for a new one. The clock runs on.
+pub fn Wire.reconnect(edit self) {
+  started = @started
+  self = Wire()
+  @started = started
+}
+
 // The time on the wire's clock, in milliseconds.
 pub fn Wire.now(self) -> Int {
   elapsed = Clock.monotonic() - @started
