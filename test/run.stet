@@ -11,10 +11,13 @@ import tasks
 import server/listener { Connection }
 
 const most_frames = 1_000_000
-const viewer_count = 40
+const crowd_size = 40
 const backlog_pages = 24  // 216 KB, which is over a receive buffer but within a send buffer.
 const short_frame_size = 1000
 const short_film_size = 50 * short_frame_size
+
+// What a connection does. All of them run at once.
+type Scenario = largest_films | behind_backlog | largest_links | full_hold | short_film
 
 fn main() {
   program = Env.get("PROGRAM") else panic("PROGRAM isn't set")
@@ -26,15 +29,17 @@ fn main() {
     else panic("the server didn't start")
   if Exec.stream(server, :output)?.next() is none { panic("the server didn't start") }
 
-  _ = tasks.map_index(viewer_count + 4, i => {
+  var scenarios: List<Scenario> = [:largest_films, :behind_backlog, :largest_links, :full_hold]
+  scenarios.grow_by(crowd_size, :short_film)
+  _ = tasks.map(scenarios, scenario => {
     socket = net.connect("127.0.0.1", port)
     var connection = listener.wrap_outgoing(socket.id(), 60s)
-    match i {
-      0 => try_largest_films(edit connection)
-      1 => watch_behind_backlog(edit connection)
-      2 => try_largest_links(edit connection)
-      3 => fill_during_hold(edit connection)
-      else => watch_short_film(edit connection)
+    match scenario {
+      :largest_films => try_largest_films(edit connection)
+      :behind_backlog => watch_behind_backlog(edit connection)
+      :largest_links => try_largest_links(edit connection)
+      :full_hold => fill_during_hold(edit connection)
+      :short_film => watch_short_film(edit connection)
     }
   })
 
