@@ -180,6 +180,36 @@ test "a hold that comes with its play is answered first, and the pieces that fit
   })
 }
 
+test "only the first hold comes with its play, and a second waits for a piece that's due" {
+  with_wire(wire => {
+    expect wire.ask("play film link=1500 buffer=4200 frame=1 have=2800\nhold frame=1\nhold frame=2")
+      == "playing shortest=0 delay=0 peak=1500 from=2800"
+    expect wire.listen_until(30_000) == [
+      (0, :line("holding sent=2800")),
+      (0, :piece(2800, 1400)),
+      (0, :line("holding sent=4200")),
+      (1000, :piece(4200, 1400)),
+      (2000, :piece(5600, 1400)),
+    ]
+  })
+}
+
+test "a hold that comes with a refused play has nothing to hold" {
+  with_wire(wire => {
+    expect wire.ask("play film link=1000 buffer=1400\nhold frame=0")
+      == "refused frame=1 reason=too-slow needs-link=1500 needs-buffer=4200"
+    expect wire.listen_until(30_000) == [(0, :line("holding"))]
+  })
+}
+
+test "a hold that comes with its play, in a line that's too long, closes the connection at once" {
+  with_wire(wire => {
+    expect wire.ask("play film link=1500 buffer=1400 have=1400\n" + "hold frame=0".pad_end(257))
+      == "playing shortest=0 delay=0 peak=1500 from=1400"
+    expect wire.next(1ms) == :line("bye bad-command")
+  })
+}
+
 test "a bad hold that comes with its play is answered first, and the film plays on" {
   with_wire(wire => {
     expect wire.ask("play film link=1500 buffer=1400 have=1400\nhold frame=6")

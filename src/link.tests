@@ -13,6 +13,7 @@ const films: Folder = [
   ("b.film", "fps 2\n1000 1000 1000\n"),
   ("d.film", "fps 1\n" + "1400 ".repeat(6)),
   ("h.film", "fps 1\n700 700\n"),
+  ("huge.film", "fps 1\n" + "10000000 ".repeat(101)),
   ("lagos-chase.film", lagos_chase.utf8_lossy()),
 ]
 
@@ -34,6 +35,7 @@ test "a link's plan gives its points as offsets in the film" {
     ("b link=1500 buffer=3000", "shortest=1500 delay=1500 peak=1500", "0 0,2000 2800,2500 3000"),
     ("a link=3000 jitter=250 buffer=5600 frame=3 have=8400", "shortest=0 delay=0 peak=0", "0 8400"),
     ("b link=100 buffer=3000 delay=99000", "shortest=32000 delay=99000 peak=33", "0 0,100000 3000"),
+    ("h link=1500 buffer=1000 have=700", "shortest=0 delay=0 peak=800", "0 700,1000 1400"),
   )
   with_server(films, () => { expect ask("plan {request}") == plan_reply(summary, points) })
 }
@@ -47,6 +49,7 @@ test "a link's refusal says what link or buffer would do" {
     ("b link=1500 buffer=2000", 1, "too-slow", "3000", 2800),
     ("b link=1500 buffer=1000", 0, "buffer-too-small", "none", 2800),
     ("h link=100000000 buffer=1000", 0, "buffer-too-small", "none", 1400),
+    ("h link=1500 buffer=1000", 0, "buffer-too-small", "none", 1400),
     ("d link=1500 jitter=500 buffer=1400", 1, "buffer-too-small", "none", 2800),
     ("d link=1000 buffer=1400", 1, "too-slow", "1500", 4200),
     ("d link=1500 buffer=1000", 0, "frame-too-large", "none", 1400),
@@ -61,6 +64,13 @@ test "a link's refusal says what link or buffer would do" {
   with_server(films, () => {
     expect ask("{command} {request}")
       == "refused frame={frame} reason={reason} needs-link={link} needs-buffer={buffer}\n"
+  })
+}
+
+test "a refusal says so if neither a link nor a buffer would do" {
+  with_server(films, () => {
+    expect ask("plan huge link=100 jitter=60000 buffer=1000000000")
+      == "refused frame=99 reason=buffer-too-small needs-link=none needs-buffer=none\n"
   })
 }
 
@@ -101,5 +111,32 @@ test "a link carries on from the middle of a piece, with the same bytes" {
     expect phone.lines == ["playing shortest=1517 delay=1517 peak=3000 from=3500", "done sent=8400"]
     expect phone.film == Footage("a").read(0, 8400)
     expect phone.arrivals == [(0, 4200), (270, 5600), (770, 7000), (1270, 8400)]
+  })
+}
+
+test "a plan leaves a full hold as it was, and a play that's in error ends it" {
+  with_server(films, () => {
+    var phone = Phone("phone")
+    phone.send("play d link=1500 buffer=4200\n", listen_for: 1500ms)
+    phone.send("hold frame=1\n", listen_for: 3s)
+    for command in [
+      "plan h link=1500 buffer=1400",
+      "hold frame=1",
+      "play z link=1500 buffer=1400",
+      "hold frame=1",
+    ] {
+      phone.send("{command}\n", listen_for: 5s)
+    }
+
+    expect phone.lines[1..] == [
+      "holding sent=2800",
+      "plan shortest=1000 delay=1000 peak=1500 points=2",
+      "point 0 0",
+      "point 1000 1400",
+      "holding sent=5600",
+      "error unknown-film",
+      "holding",
+    ]
+    expect phone.arrivals == [(0, 1400), (1000, 2800), (2000, 4200), (3000, 5600)]
   })
 }

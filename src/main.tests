@@ -29,6 +29,18 @@ test "the films in the folder are listed" {
   })
 }
 
+test "a server with no films starts, and lists none" {
+  with_server([("notes.txt", "This isn't a film.")], () => {
+    expect send("phone", "films\n") == "films 0\n"
+  })
+}
+
+test "a film's file that's cut short is served as a shorter film" {
+  with_server([("cut.film", "fps 1\n1400 1400 14")], () => {
+    expect send("phone", "films\n") == "films 1\nfilm cut fps=1 frames=3 bytes=2814\n"
+  })
+}
+
 test "a phone can ask for the frames' sizes" {
   with_server(films, () => {
     expect send("phone", "sizes chase\n") == "sizes 1000 1000 1000 1000 5000 5000 1000 1000\n"
@@ -99,6 +111,7 @@ test "a request that can't be met says why, and leaves the connection open" {
     ("chase speed=9000 buffer=4999", "refused frame=4 reason=frame-too-large"),
     ("notes speed=2000 buffer=8000", "error unknown-film"),
     ("chase speed=0 buffer=8000", "error bad-speed min=1 max=100000000"),
+    ("chase speed=9223372036854775807 buffer=1400", "error bad-speed min=1 max=100000000"),
     ("chase speed=2000 buffer=1000000001", "error bad-buffer min=1 max=1000000000"),
     ("chase speed=2000 buffer=8000 delay=-1", "error bad-delay min=0 max=1000000000000"),
     ("chase speed=2000 buffer=8000 frame=-1", "error bad-frame min=0 max=7"),
@@ -348,6 +361,7 @@ test "a line that isn't a command closes the connection" {
     "x".repeat(300),
     "plan chase speed=2000",
     "plan chase speed=2000 buffer=lots",
+    "plan chase speed=9223372036854775808 buffer=1400",
     "plan chase speed=2000 buffer=8000 speed=3000",
     "plan chase speed=2000 buffer=8000 color=1",
     "plan chase buffer=8000",

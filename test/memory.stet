@@ -24,6 +24,8 @@ fn main() {
   carry_on_when_full()
   carry_on_beside_four_others()
   start_only_if_playable()
+  name_the_films_that_are_too_long()
+  start_with_an_empty_folder()
 }
 
 fn save_film(folder: Str, name: Str, sizes: Str) {
@@ -97,6 +99,26 @@ fn start_only_if_playable() {
     var viewer = server.connect()
     viewer.expect_reply("play {fields}", reply)
   }
+}
+
+fn name_the_films_that_are_too_long() {
+  for (name, frames) in [("a", 200_000), ("b", 300_000), ("d", 6)] {
+    save_film("mixed", name, "1400\n".repeat(frames))
+  }
+
+  _ = Server.start("mixed", memory: 32 << 20) catch Stopped { log } {
+    if not log.contains(` for "b, a" `) { panic("it said {log}") }
+    return
+  }
+
+  panic("the server started without the memory for its films")
+}
+
+fn start_with_an_empty_folder() {
+  io.make_folders("films/empty")
+  server = Server.start("empty", memory: 32 << 20)
+  var viewer = server.connect()
+  viewer.expect_reply("films", "films 0")
 }
 
 // With the least memory that it starts in, a server answers all that a lone viewer can ask. A
