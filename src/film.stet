@@ -7,7 +7,7 @@ pub const max_film_size = max_frames * max_frame_size
 pub type Fps = Int where 1 <= it <= 240
 pub type FrameSize = Int where 0 <= it <= max_frame_size
 
-// A position in a film, which is also the number of bytes before it.
+// How many of a film's bytes come before some place in it.
 pub type Offset = Int where 0 <= it <= max_film_size
 
 // `starts` has the offset of each frame, and then the size of the film.

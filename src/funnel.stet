@@ -44,8 +44,8 @@ pub spec fn is_on(side: Side, from: Point, to: Point, point: Point) -> Bool {
   opaque
 
   match side {
-    :floor => excess(from, to, point.time, point.offset) <= 0
-    :ceiling => excess(from, to, point.time, point.offset) >= 0
+    :floor => excess(from, to, point.time, point.position) <= 0
+    :ceiling => excess(from, to, point.time, point.position) >= 0
   }
 }
 
@@ -82,7 +82,7 @@ pub fn Funnel.pass_below(edit self, high: Point) {
 
 pub fn Funnel.pass_above(edit self, low: Point) {
   proved require low.time > @end().time and low.time >= @top().time
-  proved require every high in @highs { high.time < low.time or high.offset >= low.offset }
+  proved require every high in @highs { high.time < low.time or high.position >= low.position }
   claim never panics
   claim terminates
   claim @start() == old @start() and @end() == low and @top() == old @top()
@@ -157,9 +157,9 @@ inline fn extend(
 // Returns 1 if `to` is above the line through `from` and `via`, -1 if it's below, and otherwise 0.
 fn bend(from: Point, via: Point, to: Point) -> Int {
   claim never panics
-  claim result == excess(from, via, to.time, to.offset).sign()
+  claim result == excess(from, via, to.time, to.position).sign()
 
-  actual = i128(to.offset - from.offset) * (via.time - from.time)
-  straight = i128(via.offset - from.offset) * (to.time - from.time)
+  actual = i128(to.position - from.position) * (via.time - from.time)
+  straight = i128(via.position - from.position) * (to.time - from.time)
   if actual > straight { 1 } else if actual < straight { -1 } else { 0 }
 }

@@ -9,11 +9,11 @@ part proofs/pacing
 import ./curve { Position, Time }
 import ./film { Offset }
 import ./plan { Plan }
+import ./transport { link_piece_size, speed_piece_limit }
 import ./viewing { piece_meets_frame, piece_spans }
 
-pub const max_piece_size = 4096
-
-pub data Piece { offset: Offset, size: Int, send_at: Time } where 1 <= size <= max_piece_size
+pub data Piece { offset: Offset, size: Int, send_at: Time }
+  where 1 <= size <= max(link_piece_size, speed_piece_limit)
 
 pub fn Piece.end(self) -> Int { @offset + @size }
 
@@ -62,7 +62,7 @@ pub fn piece_at(plan: Plan, offset: Offset) -> Piece? {
     plays_after(plan, frame, next_frame, offset, send_at)
   }
 
-  end = min(planned_by(plan, next_frame), offset + max_piece_size)
+  end = min(planned_by(plan, next_frame), offset + speed_piece_limit)
   Piece { offset, size: end - offset, send_at }
 }
 
@@ -135,7 +135,8 @@ pub proof fn frames_arrive_in_time(plan: Plan, pieces: [Piece], rate: Int, i: In
   }
 }
 
-// Finds the first frame that plays after the curve has gone past this offset.
+// Finds the first frame that plays after the curve has gone past this offset. It's only for
+// `speed=`, where an offset is its own position.
 fn first_frame_past(plan: Plan, offset: Offset) -> Int {
   require offset < plan.viewing.film.size(), plan.viewing.transport is :bytes
   claim plan.viewing.first_frame <= result < plan.viewing.film.frame_count()

@@ -16,7 +16,7 @@ pub type Plan {
 }
   // It starts from what the phone has, never lets it run dry, and never overflows it.
   claim is_safe_throughout(@viewing, @delay, @curve)
-  claim @curve.end().offset == @viewing.position_of(@viewing.film.size())
+  claim @curve.end().position == @viewing.position_of(@viewing.film.size())
 
   // With `speed=`, it ends as the last frame plays, even if all of the film has come before then.
   claim if @viewing.transport is :bytes {
@@ -33,7 +33,7 @@ pub type Plan {
   claim is_steadiest(@viewing, @delay, @curve.corners)
 
 pub spec fn is_safe_throughout(viewing: Viewing, delay: Delay, curve: Curve) -> Bool {
-  curve.offset_at(0) == viewing.have
+  curve.position_at(0) == viewing.have
     and every frame in viewing.first_frame..viewing.film.frame_count() {
       is_safe(viewing, frame, curve, delay)
     }
@@ -42,7 +42,7 @@ pub spec fn is_safe_throughout(viewing: Viewing, delay: Delay, curve: Curve) -> 
 // Whether the frame can play on time. A byte takes up room as soon as it begins to arrive.
 pub spec fn is_safe(viewing: Viewing, frame: Int, curve: Curve, delay: Delay) -> Bool {
   viewing.first_frame <= frame < viewing.film.frame_count()
-    and curve.offset_at(max(delay + viewing.due_at(frame), 0)) >= viewing.floor(frame)
+    and curve.position_at(max(delay + viewing.due_at(frame), 0)) >= viewing.floor(frame)
     and curve.begun_at(delay + viewing.freed_at(frame)) <= viewing.ceiling(frame)
 }
 
@@ -59,12 +59,12 @@ pub spec fn bounds(viewing: Viewing, delay: Delay, side: Side) -> [Point] {
 
 spec fn bound(viewing: Viewing, delay: Delay, side: Side, frame: Int) -> Point {
   if frame < viewing.first_frame or frame >= viewing.film.frame_count() {
-    return Point { time: 0, offset: 0 }
+    return Point { time: 0, position: 0 }
   }
 
   match side {
-    :floor => Point { time: max(delay + viewing.due_at(frame), 0), offset: viewing.floor(frame) }
-    :ceiling => Point { time: delay + viewing.freed_at(frame), offset: viewing.ceiling(frame) }
+    :floor => Point { time: max(delay + viewing.due_at(frame), 0), position: viewing.floor(frame) }
+    :ceiling => Point { time: delay + viewing.freed_at(frame), position: viewing.ceiling(frame) }
   }
 }
 
@@ -97,7 +97,7 @@ pub fn Plan.new(viewing: Viewing, speed: Speed, wanted_delay: Delay) -> Plan fai
   proof taut_curve_is_within_rate(viewing, delay, curve, speed)
   proof taut_curve_is_within_rate(viewing, delay, curve, peak_rate - 1)
   if peak_rate > speed { panic("the curve is too fast for the connection") }
-  if peak_rate > 0 and not viewing.is_too_slow(peak_rate - 1, delay) {
+  if peak_rate > 0 and not viewing.must_run_dry(peak_rate - 1, delay) {
     panic("the curve's peak isn't the lowest")
   }
 
@@ -113,40 +113,41 @@ pub fn Plan.play_time(self, frame: Int) -> Time {
 }
 
 // The curve has to pass above each frame's floor when that's due, and below its ceiling until its
-// room is freed. The funnel takes those points in order of time.
+// room is freed. The funnel takes those points in order of time, so `unfreed` is the first frame
+// whose ceiling it doesn't have yet.
 fn taut_corners(viewing: Viewing, delay: Delay) -> List<Point> {
   proved require has_open_gates(viewing, delay)
   claim never panics
   claim is_taut_string(viewing, delay, result)
 
   end = end_frame(viewing)
-  var funnel = Funnel(Point { time: 0, offset: viewing.have }), full = viewing.first_frame
+  var funnel = Funnel(Point { time: 0, position: viewing.have }), unfreed = viewing.first_frame
   for frame in viewing.first_frame..end {
-    invariant has_bounds_before(viewing, delay, funnel, frame, full) and full <= frame
+    invariant has_bounds_before(viewing, delay, funnel, frame, unfreed) and unfreed <= frame
     invariant funnel.top().time <= funnel.end().time
 
     proof takes_bound(viewing, delay, :floor, funnel.lows, frame)
     due = delay + viewing.due_at(frame)
     if due <= 0 { continue }  // The delay is only this short if the phone has the frame already.
-    while full <= frame and delay + viewing.freed_at(full) <= due {
-      invariant has_bounds_before(viewing, delay, funnel, frame, full) and full <= frame + 1
+    while unfreed <= frame and delay + viewing.freed_at(unfreed) <= due {
+      invariant has_bounds_before(viewing, delay, funnel, frame, unfreed) and unfreed <= frame + 1
 
-      proof takes_bound(viewing, delay, :ceiling, funnel.highs, full)
-      freed = delay + viewing.freed_at(full)
+      proof takes_bound(viewing, delay, :ceiling, funnel.highs, unfreed)
+      freed = delay + viewing.freed_at(unfreed)
       if freed > 0 {
-        funnel.pass_below(Point { time: freed, offset: viewing.ceiling(full) })
+        funnel.pass_below(Point { time: freed, position: viewing.ceiling(unfreed) })
       }
 
-      full += 1
+      unfreed += 1
     }
 
-    funnel.pass_above(Point { time: due, offset: viewing.floor(frame) })
+    funnel.pass_above(Point { time: due, position: viewing.floor(frame) })
   }
 
   spec lows = funnel.lows
   spec highs = funnel.highs
   corners = funnel.finish()
-  proof string_is_finished(viewing, delay, lows, highs, end, full, corners)
+  proof string_is_finished(viewing, delay, lows, highs, end, unfreed, corners)
   corners
 }
 
@@ -169,7 +170,7 @@ fn is_safe_curve(viewing: Viewing, delay: Delay, curve: Curve) -> Bool {
 
   proof both_ends_decide(viewing, delay, curve)
   jitter = viewing.transport.jitter()
-  curve.offset_at(0) == viewing.have
+  curve.position_at(0) == viewing.have
     and passes_gates(viewing, delay - jitter, curve)
     and (jitter == 0 or passes_gates(viewing, delay + jitter, curve))
 }

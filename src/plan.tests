@@ -1,11 +1,17 @@
 import random
+import ./curve { Position }
 import ./film { FrameSize }
 import ./link_model { LinkCase }
 import ./model { Case }
 import ./samples { ShortDelay, chase, from_start }
 
 fn Plan.corners(self) -> List<(Int, Int)> {
-  @curve.corners.map(corner => (corner.time, corner.offset))
+  @curve.corners.map(corner => (corner.time, corner.position))
+}
+
+fn curve_through(corners: [(Time, Position)]) -> Curve {
+  points = corners.map(((time, position)) => Point { time, position })
+  Curve.through(points) else panic("it's a valid curve")
 }
 
 test "a plan works ahead of the action scene, and eases off after it" {
@@ -38,17 +44,14 @@ test "the check rejects a curve that's a byte out" {
     (0, 5, 14, false),
     (0, 5, 16, false),
   )
-  corners =
-    [(0, start), (1000, first), (3000, last)].map(((time, offset)) => Point { time, offset })
-  curve = Curve.through(corners) else panic("it's a valid curve")
+  curve = curve_through([(0, start), (1000, first), (3000, last)])
   expect is_safe_curve(viewing, 1000, curve) == is_right
 }
 
 test "the check rejects a curve that's part of a byte over the buffer" {
   viewing = from_start([5, 5], buffer: 7)
   (time, is_right) = each((1429, true), (1428, false))
-  curve = Curve.through([Point { time: 0, offset: 0 }, Point { time, offset: 10 }])
-  expect is_safe_curve(viewing, 1000, curve else panic("it's a valid curve")) == is_right
+  expect is_safe_curve(viewing, 1000, curve_through([(0, 0), (time, 10)])) == is_right
 }
 
 test "a simulated phone plays the plan, and nothing slower" (case: Case, wanted: ShortDelay) {
@@ -59,7 +62,7 @@ test "a simulated phone plays the plan, and nothing slower" (case: Case, wanted:
   }
 
   for frame in model.frame..case.sizes.size {
-    held = plan.curve.offset_at(plan.delay + model.time_of(frame)) - case.sizes[..frame].sum()
+    held = plan.curve.position_at(plan.delay + model.time_of(frame)) - case.sizes[..frame].sum()
     expect case.sizes[frame] <= held <= case.buffer
   }
 
@@ -79,7 +82,7 @@ test "long films with key frames and uneven scenes always pass the plan's checks
 
   buffer = each(18_000, 60_000, 1_000_000)
   viewing = from_start(sizes, buffer, fps: 24)
-  expect Plan(viewing, 500_000, each(0, 4000)).curve.corners.last()?.offset == sizes.sum()
+  expect Plan(viewing, 500_000, each(0, 4000)).curve.corners.last()?.position == sizes.sum()
 }
 
 test "on a link, the curve ends when the last piece is due, though more frames follow" {
@@ -91,9 +94,8 @@ test "on a link, the curve ends when the last piece is due, though more frames f
 test "the check holds a curve to both ends of the jitter" {
   viewing = from_start([1400, 1400], buffer: 1400, transport: :pieces(100))
   (crossed, resumed, is_right) = each((900, 1100, true), (901, 1100, false), (900, 1099, false))
-  corners = [(0, 0), (crossed, 1500), (resumed, 1500), (1900, 3000)]
-  curve = Curve.through(corners.map(((time, offset)) => Point { time, offset }))
-  expect is_safe_curve(viewing, 1000, curve else panic("it's a valid curve")) == is_right
+  curve = curve_through([(0, 0), (crossed, 1500), (resumed, 1500), (1900, 3000)])
+  expect is_safe_curve(viewing, 1000, curve) == is_right
 }
 
 test "on a link, no lower peak would do, and the curve only bends where a piece makes it" (
@@ -104,7 +106,7 @@ test "on a link, no lower peak would do, and the curve only bends where a piece 
   plan = Plan(model.viewing(), case.link(), wanted) catch _ { return }
   (pieces, corners, delay) = (model.pieces(), plan.curve.corners, plan.delay)
   expect model.first_late_frame(plan.peak_rate, delay) is none
-  expect corners[0] == Point { time: 0, offset: model.phone.have }
+  expect corners[0] == Point { time: 0, position: model.phone.have }
   last = pieces.last() else {
     expect plan.peak_rate == 0 and corners.size == 1
     return
@@ -114,18 +116,18 @@ test "on a link, no lower peak would do, and the curve only bends where a piece 
   expect plan.curve.end().time == model.deadline(last, delay)
   for i in 1..corners.size {
     (from, corner) = (corners[i - 1], corners[i])
-    offset = plan.viewing.offset_at(corner.offset)
+    offset = plan.viewing.offset_of(corner.position)
     sent = pieces.filter(piece => piece.end <= offset)
     expect offset == (sent.last()?.end else model.phone.have)
-    expect corner.offset == model.phone.have + sent.sum(piece => piece.cost())
+    expect corner.position == model.phone.have + sent.sum(piece => piece.cost())
 
     next = corners.get(i + 1) else {
       expect sent == pieces
       break
     }
 
-    speeds_up = (next.offset - corner.offset) * (corner.time - from.time)
-      - (corner.offset - from.offset) * (next.time - corner.time)
+    speeds_up = (next.position - corner.position) * (corner.time - from.time)
+      - (corner.position - from.position) * (next.time - corner.time)
     expect (speeds_up > 0 and corner.time == model.room_time(pieces[sent.size], delay))
       or (speeds_up < 0 and corner.time == model.deadline(pieces[sent.size - 1], delay))
   }

@@ -144,10 +144,10 @@ pub fn Request.check(self, films: Catalog) -> Order fails Problem {
   delay = Delay.of(@delay) else fail :out_of_range("delay", 0, max_delay)
   check_frame(film.value, @frame)
 
-  empty = film.start_of(@frame)
-  full = min(empty + buffer, film.size())
-  have = @have else empty
-  if not (empty <= have <= full) { fail :out_of_range("have", empty, full) }
+  least = film.start_of(@frame)
+  most = min(least + buffer, film.size())
+  have = @have else least
+  if not (least <= have <= most) { fail :out_of_range("have", least, most) }
   Order { viewing: Viewing { film, buffer, first_frame: @frame, have, transport }, speed, delay }
 }
 
@@ -199,7 +199,7 @@ fn summary(plan: Plan) -> Text {
 }
 
 pub fn point_lines(viewing: Viewing, points: [Point]) -> Text {
-  points.map(point => "point {point.time} {viewing.offset_at(point.offset)}\n").join("")
+  points.map(point => "point {point.time} {viewing.offset_of(point.position)}\n").join("")
 }
 
 pub fn piece_message(offset: Offset, bytes: [u8]) -> List<u8> {

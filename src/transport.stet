@@ -1,8 +1,13 @@
 // How a film crosses a connection, and what's counted against its rate.
 import ./film { Offset }
 
-pub const piece_size = 1400
+// With `link=`, a piece ends at the film's next multiple of this size, and costs the overhead too.
+pub const link_piece_size = 1400
 pub const piece_overhead = 100
+
+// With `speed=`, a piece ends where the plan needs it to, and has at most this many bytes.
+pub const speed_piece_limit = 4096
+
 pub const min_link = 100
 pub const max_jitter = 60_000
 
@@ -33,7 +38,7 @@ pub fn overhead_between(from: Offset, to: Offset) -> Int {
   if to <= from {
     0
   } else {
-    piece_overhead * (to.ceil_div(piece_size) - from / piece_size)
+    piece_overhead * (to.ceil_div(link_piece_size) - from / link_piece_size)
   }
 }
 

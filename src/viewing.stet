@@ -6,7 +6,7 @@ part proofs/viewing, proofs/bytes, proofs/pieces
 
 import ./curve { Position }
 import ./film { Film, Offset }
-import ./transport { Transport, overhead_between, piece_overhead, piece_size }
+import ./transport { Transport, link_piece_size, overhead_between, piece_overhead }
 
 pub const max_speed = 100_000_000
 pub const max_buffer = 1_000_000_000
@@ -43,7 +43,7 @@ pub fn Viewing.time_of(self, frame: Int) -> Int {
 
 // Where the piece that starts at this offset ends, with `link=`.
 pub fn Viewing.piece_end(self, offset: Offset) -> Offset {
-  min((offset / piece_size + 1) * piece_size, @film.size())
+  min((offset / link_piece_size + 1) * link_piece_size, @film.size())
 }
 
 // The position at which the film has been sent up to this offset.
@@ -56,15 +56,15 @@ pub fn Viewing.position_of(self, offset: Offset) -> Position {
   }
 }
 
-// The reverse of `position_of`.
-pub fn Viewing.offset_at(self, position: Position) -> Offset {
+// The offset up to which the film has been sent at this position.
+pub fn Viewing.offset_of(self, position: Position) -> Offset {
   claim every offset in 0..@film.size() + 1 {
     if @position_of(offset) == position { result == offset }
   }
 
   if @transport is :bytes or position <= @have { return position }
-  from_film_start = position + piece_overhead * (@have / piece_size)
-  from_film_start - piece_overhead * from_film_start.ceil_div(piece_size + piece_overhead)
+  from_film_start = position + piece_overhead * (@have / link_piece_size)
+  from_film_start - piece_overhead * from_film_start.ceil_div(link_piece_size + piece_overhead)
 }
 
 // The position that has to be reached before a frame can play.
@@ -85,9 +85,9 @@ pub fn Viewing.ceiling(self, frame: Int) -> Position {
   claim result <= @position_of(limit)
   claim if @transport is :bytes { result == limit }
 
-  full = min(@film.start_of(frame) + @buffer, @film.size())
-  if @transport is :bytes or full == @film.size() { return @position_of(full) }
-  @position_of(max(full / piece_size * piece_size, @have))
+  room_end = min(@film.start_of(frame) + @buffer, @film.size())
+  if @transport is :bytes or room_end == @film.size() { return @position_of(room_end) }
+  @position_of(max(room_end / link_piece_size * link_piece_size, @have))
 }
 
 // When a frame's floor has to be reached, counted from when the first frame plays.
@@ -246,9 +246,11 @@ pub proof fn can_always_carry_on(viewing: Viewing, later: Viewing, speed: Speed)
 
   if viewing.can_keep_up(speed) {
     prove every frame in later.first_frame..later.film.frame_count() {
-      every full in later.first_frame..frame + 1 { later.keeps_up_between(speed, full, frame) }
+      every earlier in later.first_frame..frame + 1 {
+        later.keeps_up_between(speed, earlier, frame)
+      }
     } by {
-      later_keeps_up(viewing, later, speed, full, frame)
+      later_keeps_up(viewing, later, speed, earlier, frame)
     }
   }
 }
@@ -266,7 +268,7 @@ pub spec fn Viewing.leads_to(self, later: Viewing) -> Bool {
 // Whether each frame can arrive in time at this rate, after a long enough delay.
 pub spec fn Viewing.can_keep_up(self, rate: Int) -> Bool {
   every frame in @first_frame..@film.frame_count() {
-    every full in @first_frame..frame + 1 { @keeps_up_between(rate, full, frame) }
+    every earlier in @first_frame..frame + 1 { @keeps_up_between(rate, earlier, frame) }
   }
 }
 
@@ -275,7 +277,7 @@ pub spec fn Viewing.can_keep_up(self, rate: Int) -> Bool {
 pub spec fn Viewing.keeps_up(self, rate: Int, delay: Int) -> Bool {
   every frame in @first_frame..@film.frame_count() {
     @keeps_up_from_start(rate, delay, frame)
-      and every full in @first_frame..frame + 1 { @keeps_up_between(rate, full, frame) }
+      and every earlier in @first_frame..frame + 1 { @keeps_up_between(rate, earlier, frame) }
   }
 }
 
@@ -283,9 +285,9 @@ pub spec fn Viewing.keeps_up_from_start(self, rate: Int, delay: Int, frame: Int)
   @floor(frame) <= @have or 1000 * (@floor(frame) - @have) <= rate * (delay + @due_at(frame))
 }
 
-pub spec fn Viewing.keeps_up_between(self, rate: Int, full: Int, frame: Int) -> Bool {
-  @floor(frame) <= @ceiling(full)
-    or 1000 * (@floor(frame) - @ceiling(full)) <= rate * (@due_at(frame) - @freed_at(full))
+pub spec fn Viewing.keeps_up_between(self, rate: Int, earlier: Int, frame: Int) -> Bool {
+  @floor(frame) <= @ceiling(earlier)
+    or 1000 * (@floor(frame) - @ceiling(earlier)) <= rate * (@due_at(frame) - @freed_at(earlier))
 }
 
 // Whether the film would play after some delay.
@@ -295,7 +297,8 @@ pub fn Viewing.fits(self, speed: Speed) -> Bool {
   @need_at(speed) is :head_start(_)
 }
 
-pub fn Viewing.is_too_slow(self, rate: Rate, delay: Delay) -> Bool {
+// Whether no schedule can play the film at this rate, after this delay.
+pub fn Viewing.must_run_dry(self, rate: Rate, delay: Delay) -> Bool {
   claim if result {
     every schedule: List<Int> { not @plays(schedule, rate, delay, @film.frame_count()) }
   }
@@ -317,13 +320,15 @@ type Need = head_start(Int) | fails_at(Int)
 // Compares the film with a sender that starts as the first frame plays, and never stops. The head
 // start has to make up for that sender's largest shortfall. But a head start is lost where it would
 // overflow the buffer, so a frame fails if its shortfall is more than the least room up to there.
+// `unfreed` is the first frame whose room isn't free yet when `frame` is due.
 fn Viewing.need_at(self, rate: Rate) -> Need {
   claim is_need(self, rate, result)
 
-  var head_start = 0, least_room = Int.max_value(), full = @first_frame
+  var head_start = 0, least_room = Int.max_value(), unfreed = @first_frame
   for frame in @first_frame..@film.frame_count() {
-    invariant least_room == room_before(self, rate, full) and @first_frame <= full <= frame
-    invariant full == @first_frame or @freed_at(full - 1) <= @time_of(frame) - @transport.jitter()
+    invariant least_room == room_before(self, rate, unfreed) and @first_frame <= unfreed <= frame
+    invariant unfreed == @first_frame
+      or @freed_at(unfreed - 1) <= @time_of(frame) - @transport.jitter()
 
     // No frame so far has failed.
     invariant has_room_before(self, rate, frame)
@@ -332,17 +337,18 @@ fn Viewing.need_at(self, rate: Rate) -> Need {
     (floor, due) = (@floor(frame), @due_at(frame))
     proof needing_nothing_leaves_room(self, rate, frame)
     if floor <= @have { continue }
-    while full <= frame and @freed_at(full) <= due {
-      invariant least_room == room_before(self, rate, full) and @first_frame <= full <= frame + 1
+    while unfreed <= frame and @freed_at(unfreed) <= due {
+      invariant least_room == room_before(self, rate, unfreed)
+        and @first_frame <= unfreed <= frame + 1
 
-      least_room = min(least_room, 1000 * (@ceiling(full) - @have) - rate * @freed_at(full))
-      full += 1
+      least_room = min(least_room, 1000 * (@ceiling(unfreed) - @have) - rate * @freed_at(unfreed))
+      unfreed += 1
     }
 
-    proof room_decides(self, rate, frame, full)
+    proof room_decides(self, rate, frame, unfreed)
 
-    // With jitter, the room of the frames from `full` on is freed too late for this one.
-    if full <= frame and @ceiling(full) < floor { return :fails_at(frame) }
+    // With jitter, the room of the frames from `unfreed` on is freed too late for this one.
+    if unfreed <= frame and @ceiling(unfreed) < floor { return :fails_at(frame) }
     shortfall = 1000 * (floor - @have) - rate * due
     if shortfall > least_room { return :fails_at(frame) }
     head_start = max(head_start, shortfall)

@@ -6,9 +6,11 @@ proof fn bytes_keep_up(viewing: Viewing, schedule: [Int], rate: Int, delay: Int,
   claim has_room_before(viewing, rate, end) and starts_in_time(viewing, rate, delay, end)
 
   prove every frame in viewing.first_frame..end {
-    every full in viewing.first_frame..frame + 1 { viewing.keeps_up_between(rate, full, frame) }
+    every earlier in viewing.first_frame..frame + 1 {
+      viewing.keeps_up_between(rate, earlier, frame)
+    }
   } by {
-    schedule_keeps_to_rate(viewing, schedule, rate, delay, end, full, frame)
+    schedule_keeps_to_rate(viewing, schedule, rate, delay, end, earlier, frame)
   }
 
   prove every frame in viewing.first_frame..end {

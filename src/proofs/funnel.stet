@@ -5,7 +5,7 @@ part of funnel
 
 // Where the settled string ends, and the two paths begin.
 spec fn apex(corners: [Point]) -> Point {
-  if corners.size == 0 { Point { time: 0, offset: 0 } } else { corners[corners.size - 1] }
+  if corners.size == 0 { Point { time: 0, position: 0 } } else { corners[corners.size - 1] }
 }
 
 // Where stretch `i` of a path begins.
@@ -55,7 +55,11 @@ spec fn is_side(
 spec fn comes_before(bound: Point, side: Side, point: Point) -> Bool {
   bound.time < point.time
     or (bound.time == point.time
-      and if side is :floor { point.offset <= bound.offset } else { point.offset >= bound.offset })
+      and if side is :floor {
+        point.position <= bound.position
+      } else {
+        point.position >= bound.position
+      })
 }
 
 // What holds in `extend`'s first loop.
@@ -301,7 +305,7 @@ proof fn turn_further(side: Side, a: Point, b: Point, c: Point, d: Point) {
 
 // Positive if the line from c to d is steeper than the one from a to b.
 spec fn steepening(a: Point, b: Point, c: Point, d: Point) -> Int {
-  (d.offset - c.offset) * (b.time - a.time) - (b.offset - a.offset) * (d.time - c.time)
+  (d.position - c.position) * (b.time - a.time) - (b.position - a.position) * (d.time - c.time)
 }
 
 proof fn slopes_are_ordered(a: Point, b: Point, c: Point, d: Point, e: Point, f: Point) {

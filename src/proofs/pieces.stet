@@ -34,9 +34,11 @@ proof fn pieces_keep_up(viewing: Viewing, schedule: [Int], rate: Int, delay: Int
   claim has_room_before(viewing, rate, end) and starts_in_time(viewing, rate, delay, end)
 
   prove every frame in viewing.first_frame..end {
-    every full in viewing.first_frame..frame + 1 { viewing.keeps_up_between(rate, full, frame) }
+    every earlier in viewing.first_frame..frame + 1 {
+      viewing.keeps_up_between(rate, earlier, frame)
+    }
   } by {
-    pieces_keep_up_between(viewing, schedule, rate, delay, end, full, frame)
+    pieces_keep_up_between(viewing, schedule, rate, delay, end, earlier, frame)
   }
 
   prove every frame in viewing.first_frame..end {
@@ -54,16 +56,16 @@ proof fn pieces_keep_up_between(
   rate: Int,
   delay: Int,
   end: Int,
-  full: Int,
+  earlier: Int,
   frame: Int,
 ) {
   require viewing.transport is :pieces(_), viewing.plays(schedule, rate, delay, end)
-  require viewing.first_frame <= full <= frame < end
-  claim viewing.keeps_up_between(rate, full, frame)
+  require viewing.first_frame <= earlier <= frame < end
+  claim viewing.keeps_up_between(rate, earlier, frame)
 
-  if viewing.floor(frame) > viewing.ceiling(full) {
-    waiting = piece_start(viewing, viewing.film.start_of(full) + viewing.buffer)
-    prove schedule[waiting] >= rate * (delay + viewing.freed_at(full))
+  if viewing.floor(frame) > viewing.ceiling(earlier) {
+    waiting = piece_start(viewing, viewing.film.start_of(earlier) + viewing.buffer)
+    prove schedule[waiting] >= rate * (delay + viewing.freed_at(earlier))
     leaves_time_for(viewing, schedule, rate, delay, end, waiting, frame)
   }
 }
@@ -152,16 +154,16 @@ proof fn eager_piece_waits(
   rate: Int,
   delay: Int,
   offset: Offset,
-  full: Int,
+  earlier: Int,
   end: Int,
 ) {
-  require viewing.first_frame <= full < end <= viewing.film.frame_count()
-  require offset <= viewing.film.size(), viewing.ceiling(full) <= viewing.position_of(offset)
+  require viewing.first_frame <= earlier < end <= viewing.film.frame_count()
+  require offset <= viewing.film.size(), viewing.ceiling(earlier) <= viewing.position_of(offset)
   decreases end
-  claim viewing.eager_start(rate, delay, offset, end) >= rate * (delay + viewing.freed_at(full))
+  claim viewing.eager_start(rate, delay, offset, end) >= rate * (delay + viewing.freed_at(earlier))
 
-  if end - 1 > full {
-    eager_piece_waits(viewing, rate, delay, offset, full, end - 1)
+  if end - 1 > earlier {
+    eager_piece_waits(viewing, rate, delay, offset, earlier, end - 1)
   }
 }
 

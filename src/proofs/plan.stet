@@ -5,9 +5,9 @@ part of plan
 // applies at the same time or later.
 spec fn has_open_gates(viewing: Viewing, delay: Delay) -> Bool {
   every low in bounds(viewing, delay, :floor) {
-    (low.time > 0 or low.offset <= viewing.have)
+    (low.time > 0 or low.position <= viewing.have)
       and every high in bounds(viewing, delay, :ceiling) {
-        high.time < low.time or high.offset >= low.offset
+        high.time < low.time or high.position >= low.position
       }
   }
 }
@@ -29,35 +29,35 @@ spec fn are_bounds_before(
 // The last of them, or the start if there's none.
 spec fn latest_bound(viewing: Viewing, delay: Delay, side: Side, end: Int) -> Point {
   last = bound(viewing, delay, side, end - 1)
-  if last.time == 0 { Point { time: 0, offset: viewing.have } } else { last }
+  if last.time == 0 { Point { time: 0, position: viewing.have } } else { last }
 }
 
-// Whether the funnel has the floors before `frame` and the ceilings before `full`, and the next
+// Whether the funnel has the floors before `frame` and the ceilings before `unfreed`, and the next
 // ceiling is later than all of those floors.
 spec fn has_bounds_before(
   viewing: Viewing,
   delay: Delay,
   funnel: Funnel,
   frame: Int,
-  full: Int,
+  unfreed: Int,
 ) -> Bool {
-  viewing.first_frame <= full <= viewing.film.frame_count()
-    and funnel.start() == Point { time: 0, offset: viewing.have }
+  viewing.first_frame <= unfreed <= viewing.film.frame_count()
+    and funnel.start() == Point { time: 0, position: viewing.have }
     and are_bounds_before(viewing, delay, :floor, funnel.lows, frame)
-    and are_bounds_before(viewing, delay, :ceiling, funnel.highs, full)
+    and are_bounds_before(viewing, delay, :ceiling, funnel.highs, unfreed)
     and funnel.end() == latest_bound(viewing, delay, :floor, frame)
-    and funnel.top() == latest_bound(viewing, delay, :ceiling, full)
-    and (full == viewing.film.frame_count()
+    and funnel.top() == latest_bound(viewing, delay, :ceiling, unfreed)
+    and (unfreed == viewing.film.frame_count()
       or funnel.end().time == 0
-      or bound(viewing, delay, :ceiling, full).time > funnel.end().time)
+      or bound(viewing, delay, :ceiling, unfreed).time > funnel.end().time)
 }
 
 // Whether the string is taut, from what the phone has to the end of the film as a frame is due.
 // With `speed=`, that's the last frame.
 spec fn is_taut_string(viewing: Viewing, delay: Delay, corners: [Point]) -> Bool {
   is_steadiest(viewing, delay, corners)
-    and corners[0] == Point { time: 0, offset: viewing.have }
-    and corners[corners.size - 1].offset == viewing.position_of(viewing.film.size())
+    and corners[0] == Point { time: 0, position: viewing.have }
+    and corners[corners.size - 1].position == viewing.position_of(viewing.film.size())
     and (corners.size == 1 or bounds(viewing, delay, :floor).has(corners[corners.size - 1]))
     and if viewing.transport is :bytes {
       corners[corners.size - 1].time == delay + viewing.time_of(viewing.film.frame_count() - 1)
@@ -119,29 +119,29 @@ proof fn string_is_finished(
   lows: [Point],
   highs: [Point],
   end: Int,
-  full: Int,
+  unfreed: Int,
   corners: [Point],
 ) {
   require has_open_gates(viewing, delay), ends_before(viewing, end)
-  require viewing.first_frame <= full <= end
+  require viewing.first_frame <= unfreed <= end
   require are_bounds_before(viewing, delay, :floor, lows, end), is_taut(:floor, lows, corners)
-  require are_bounds_before(viewing, delay, :ceiling, highs, full),
+  require are_bounds_before(viewing, delay, :ceiling, highs, unfreed),
     is_taut(:ceiling, highs, corners)
 
   spec last = corners[corners.size - 1]
 
-  require corners[0] == Point { time: 0, offset: viewing.have }
+  require corners[0] == Point { time: 0, position: viewing.have }
   require last == latest_bound(viewing, delay, :floor, end)
-  require full == viewing.film.frame_count()
+  require unfreed == viewing.film.frame_count()
     or last.time == 0
-    or bound(viewing, delay, :ceiling, full).time > last.time
+    or bound(viewing, delay, :ceiling, unfreed).time > last.time
 
   claim is_taut_string(viewing, delay, corners)
 
   if end > viewing.first_frame { is_bound(viewing, delay, :floor, end - 1) }
 
   rest_are_cleared(viewing, delay, :floor, lows, end, corners)
-  rest_are_cleared(viewing, delay, :ceiling, highs, full, corners)
+  rest_are_cleared(viewing, delay, :ceiling, highs, unfreed, corners)
 }
 
 // Whether the frames before this one need all that's left of the film. With `speed=`, they have to
@@ -159,49 +159,63 @@ proof fn floors_are_reachable(viewing: Viewing, delay: Delay, rate: Int) {
 
   spec lows = bounds(viewing, delay, :floor)
   spec highs = bounds(viewing, delay, :ceiling)
-  spec start = Point { time: 0, offset: viewing.have }
+  spec start = Point { time: 0, position: viewing.have }
   claim has_open_gates(viewing, delay)
   claim allows(:ceiling, highs, lows, start, rate)
 
   prove every i, low in lows {
-    is_reachable(start, low, rate) and (low.time > 0 or low.offset <= viewing.have)
+    is_reachable(start, low, rate) and (low.time > 0 or low.position <= viewing.have)
   } by {
     gate_is_reachable(viewing, delay, rate, viewing.first_frame, viewing.first_frame + i)
   }
 
   prove every i, low in lows {
     every j, high in highs {
-      if high.time < low.time { is_reachable(high, low, rate) } else { high.offset >= low.offset }
+      if high.time < low.time {
+        is_reachable(high, low, rate)
+      } else {
+        high.position >= low.position
+      }
     }
   } by {
     gate_is_reachable(viewing, delay, rate, viewing.first_frame + j, viewing.first_frame + i)
   }
 }
 
-proof fn gate_is_reachable(viewing: Viewing, delay: Delay, rate: Int, full: Int, frame: Int) {
+proof fn gate_is_reachable(
+  viewing: Viewing,
+  delay: Delay,
+  rate: Int,
+  high_frame: Int,
+  low_frame: Int,
+) {
   require rate >= 0, viewing.keeps_up(rate, delay)
-  require viewing.first_frame <= full < viewing.film.frame_count()
-  require viewing.first_frame <= frame < viewing.film.frame_count()
+  require viewing.first_frame <= high_frame < viewing.film.frame_count()
+  require viewing.first_frame <= low_frame < viewing.film.frame_count()
 
-  spec high = bound(viewing, delay, :ceiling, full)
-  spec low = bound(viewing, delay, :floor, frame)
-  claim is_reachable(Point { time: 0, offset: viewing.have }, low, rate)
-  claim low.time > 0 or low.offset <= viewing.have
-  claim if high.time < low.time { is_reachable(high, low, rate) } else { high.offset >= low.offset }
+  spec high = bound(viewing, delay, :ceiling, high_frame)
+  spec low = bound(viewing, delay, :floor, low_frame)
+  claim is_reachable(Point { time: 0, position: viewing.have }, low, rate)
+  claim low.time > 0 or low.position <= viewing.have
+  claim if high.time < low.time {
+    is_reachable(high, low, rate)
+  } else {
+    high.position >= low.position
+  }
 
-  frames_are_in_order(viewing, min(full, frame), max(full, frame))
-  prove viewing.keeps_up_from_start(rate, delay, frame)
-  prove viewing.keeps_up_between(rate, min(full, frame), frame)
+  frames_are_in_order(viewing, min(high_frame, low_frame), max(high_frame, low_frame))
+  prove viewing.keeps_up_from_start(rate, delay, low_frame)
+  prove viewing.keeps_up_between(rate, min(high_frame, low_frame), low_frame)
 }
 
 proof fn bounds_are_in_the_film(viewing: Viewing, delay: Delay) {
   claim every i, low in bounds(viewing, delay, :floor) {
-    low.offset <= viewing.position_of(viewing.film.size())
+    low.position <= viewing.position_of(viewing.film.size())
   } by {
     frames_are_in_order(viewing, viewing.first_frame + i, viewing.first_frame + i)
   }
 
-  claim every i, high in bounds(viewing, delay, :ceiling) { viewing.have <= high.offset } by {
+  claim every i, high in bounds(viewing, delay, :ceiling) { viewing.have <= high.position } by {
     frames_are_in_order(viewing, viewing.first_frame + i, viewing.first_frame + i)
   }
 }
@@ -210,7 +224,7 @@ proof fn bounds_are_in_the_film(viewing: Viewing, delay: Delay) {
 // same way, the rate from a floor to a ceiling is the least. The string's end counts as a ceiling.
 proof fn taut_string_goes_forward(viewing: Viewing, delay: Delay, corners: [Point]) {
   require is_taut_string(viewing, delay, corners), has_open_gates(viewing, delay)
-  claim every i in 1..corners.size { corners[i - 1].offset <= corners[i].offset }
+  claim every i in 1..corners.size { corners[i - 1].position <= corners[i].position }
 
   (lows, highs) = (bounds(viewing, delay, :floor), bounds(viewing, delay, :ceiling))
   last = corners[corners.size - 1]
@@ -260,16 +274,16 @@ proof fn taut_curve_passes(viewing: Viewing, delay: Delay, curve: Curve, frame: 
     passes_bound(curve, :ceiling, bounds(viewing, delay, :ceiling), high)
   }
 
-  prove curve.offset_at(low.time) >= low.offset
-  prove curve.begun_at(high.time) <= high.offset
+  prove curve.position_at(low.time) >= low.position
+  prove curve.begun_at(high.time) <= high.position
 }
 
 proof fn passes_bound(curve: Curve, side: Side, bounds: [Point], point: Point) {
   require is_taut(side, bounds, curve.corners), bounds.has(point)
   require 0 < point.time <= curve.end().time
   claim match side {
-    :floor => curve.offset_at(point.time) >= point.offset
-    :ceiling => curve.begun_at(point.time) <= point.offset
+    :floor => curve.position_at(point.time) >= point.position
+    :ceiling => curve.begun_at(point.time) <= point.position
   }
 
   next = curve.corners.partition_point(corner => corner.time < point.time)
@@ -278,7 +292,7 @@ proof fn passes_bound(curve: Curve, side: Side, bounds: [Point], point: Point) {
 
 spec fn is_in_gate(viewing: Viewing, start: Int, curve: Curve, frame: Int) -> Bool {
   time = max(start + viewing.time_of(frame), 0)
-  curve.offset_at(time) >= viewing.floor(frame) and curve.begun_at(time) <= viewing.ceiling(frame)
+  curve.position_at(time) >= viewing.floor(frame) and curve.begun_at(time) <= viewing.ceiling(frame)
 }
 
 // A curve never goes back, so it's safe exactly if it's in the gate at both ends of the jitter.

@@ -5,8 +5,8 @@ part of funnel
 // rate, for the floor.
 pub spec fn is_within(side: Side, rate: Int, from: Point, to: Point) -> Bool {
   match side {
-    :ceiling => 1000 * (to.offset - from.offset) <= rate * (to.time - from.time)
-    :floor => 1000 * (to.offset - from.offset) >= rate * (to.time - from.time)
+    :ceiling => 1000 * (to.position - from.position) <= rate * (to.time - from.time)
+    :floor => 1000 * (to.position - from.position) >= rate * (to.time - from.time)
   }
 }
 
@@ -75,8 +75,8 @@ proof fn bend_keeps_rate(side: Side, rate: Int, a: Point, b: Point, c: Point) {
     is_within(side, rate, b, c)
   }
 
-  (rise, run) = (b.offset - a.offset, b.time - a.time)
-  (next_rise, next_run) = (c.offset - b.offset, c.time - b.time)
+  (rise, run) = (b.position - a.position, b.time - a.time)
+  (next_rise, next_run) = (c.position - b.position, c.time - b.time)
   fractions_are_ordered(rise, run, next_rise, next_run, rate, 1000)
 }
 

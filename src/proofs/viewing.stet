@@ -16,7 +16,7 @@ spec fn room_before(viewing: Viewing, rate: Int, end: Int) -> Int {
 }
 
 spec fn has_room_for(viewing: Viewing, rate: Int, frame: Int) -> Bool {
-  every full in viewing.first_frame..frame + 1 { viewing.keeps_up_between(rate, full, frame) }
+  every earlier in viewing.first_frame..frame + 1 { viewing.keeps_up_between(rate, earlier, frame) }
 }
 
 spec fn has_room_before(viewing: Viewing, rate: Int, end: Int) -> Bool {
@@ -56,24 +56,24 @@ pub proof fn frames_are_in_order(viewing: Viewing, first: Int, second: Int) {
   claim viewing.ceiling(second) <= viewing.position_of(viewing.film.size())
 }
 
-// The frames before `full` are those whose room is freed by the time that `frame` is due.
-proof fn room_decides(viewing: Viewing, rate: Rate, frame: Int, full: Int) {
+// The frames before `unfreed` are those whose room is freed by the time that `frame` is due.
+proof fn room_decides(viewing: Viewing, rate: Rate, frame: Int, unfreed: Int) {
   require viewing.first_frame <= frame < viewing.film.frame_count()
-  require viewing.first_frame <= full <= frame + 1
-  require full == viewing.first_frame or viewing.freed_at(full - 1) <= viewing.due_at(frame)
-  require full > frame or viewing.freed_at(full) > viewing.due_at(frame)
+  require viewing.first_frame <= unfreed <= frame + 1
+  require unfreed == viewing.first_frame or viewing.freed_at(unfreed - 1) <= viewing.due_at(frame)
+  require unfreed > frame or viewing.freed_at(unfreed) > viewing.due_at(frame)
   claim has_room_for(viewing, rate, frame)
-    == (shortfall(viewing, rate, frame) <= room_before(viewing, rate, full)
-      and (full > frame or viewing.ceiling(full) >= viewing.floor(frame)))
+    == (shortfall(viewing, rate, frame) <= room_before(viewing, rate, unfreed)
+      and (unfreed > frame or viewing.ceiling(unfreed) >= viewing.floor(frame)))
 
-  least_room_decides(viewing, rate, frame, full)
+  least_room_decides(viewing, rate, frame, unfreed)
 
   // Of the ceilings that last until the frame is due, the first is the lowest.
-  prove every late in full..frame + 1 {
+  prove every late in unfreed..frame + 1 {
     viewing.keeps_up_between(rate, late, frame) == (viewing.ceiling(late) >= viewing.floor(frame))
-      and viewing.ceiling(late) >= viewing.ceiling(full)
+      and viewing.ceiling(late) >= viewing.ceiling(unfreed)
   } by {
-    frames_are_in_order(viewing, full, late)
+    frames_are_in_order(viewing, unfreed, late)
   }
 }
 
@@ -83,7 +83,7 @@ proof fn least_room_decides(viewing: Viewing, rate: Rate, frame: Int, end: Int) 
   require end == viewing.first_frame or viewing.freed_at(end - 1) <= viewing.due_at(frame)
   decreases end
   claim (shortfall(viewing, rate, frame) <= room_before(viewing, rate, end))
-    == every full in viewing.first_frame..end { viewing.keeps_up_between(rate, full, frame) }
+    == every earlier in viewing.first_frame..end { viewing.keeps_up_between(rate, earlier, frame) }
 
   if end > viewing.first_frame { least_room_decides(viewing, rate, frame, end - 1) }
 }
@@ -157,16 +157,17 @@ proof fn eager_plays(viewing: Viewing, rate: Int, delay: Int, end: Int) {
 }
 
 // A later viewing's floors are no further above its ceilings.
-proof fn later_keeps_up(viewing: Viewing, later: Viewing, rate: Int, full: Int, frame: Int) {
-  require viewing.leads_to(later), later.first_frame <= full <= frame < later.film.frame_count()
-  require viewing.keeps_up_between(rate, full, frame)
-  claim later.keeps_up_between(rate, full, frame)
+proof fn later_keeps_up(viewing: Viewing, later: Viewing, rate: Int, earlier: Int, frame: Int) {
+  require viewing.leads_to(later), later.first_frame <= earlier <= frame < later.film.frame_count()
+  require viewing.keeps_up_between(rate, earlier, frame)
+  claim later.keeps_up_between(rate, earlier, frame)
 
-  prove later.due_at(frame) - later.freed_at(full) == viewing.due_at(frame) - viewing.freed_at(full)
+  prove later.due_at(frame) - later.freed_at(earlier)
+    == viewing.due_at(frame) - viewing.freed_at(earlier)
 
   // There's no more to send between the two than there was.
-  prove later.floor(frame) - later.ceiling(full)
-    <= max(viewing.floor(frame) - viewing.ceiling(full), 0)
+  prove later.floor(frame) - later.ceiling(earlier)
+    <= max(viewing.floor(frame) - viewing.ceiling(earlier), 0)
 }
 
 pub proof fn more_speed_helps(viewing: Viewing, rate: Int, faster: Int) {
@@ -181,9 +182,11 @@ pub proof fn more_buffer_helps(viewing: Viewing, rate: Int, buffer: Buffer) {
 
   if viewing.can_keep_up(rate) {
     prove every frame in viewing.first_frame..viewing.film.frame_count() {
-      every full in viewing.first_frame..frame + 1 { larger.keeps_up_between(rate, full, frame) }
+      every earlier in viewing.first_frame..frame + 1 {
+        larger.keeps_up_between(rate, earlier, frame)
+      }
     } by {
-      prove viewing.keeps_up_between(rate, full, frame)
+      prove viewing.keeps_up_between(rate, earlier, frame)
     }
   }
 }
