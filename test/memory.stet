@@ -106,12 +106,12 @@ fn name_the_films_that_are_too_long() {
     save_film("mixed", name, "1400\n".repeat(frames))
   }
 
-  _ = Server.start("mixed", memory: 32 << 20) catch Stopped { log } {
+  server = Server.start("mixed", memory: 32 << 20) catch Stopped { log } {
     if not log.contains(` for "b, a" `) { panic("it said {log}") }
     return
   }
 
-  panic("the server started without the memory for its films")
+  panic("the server is listening on {server.port}, without the memory for its films")
 }
 
 fn start_with_an_empty_folder() {
