@@ -2,6 +2,7 @@
 import ./film { Offset }
 
 // With `link=`, a piece ends at the film's next multiple of this size, and costs the overhead too.
+// The specs write both as plain numbers, and schedule.stet says why.
 pub const link_piece_size = 1400
 pub const piece_overhead = 100
 
