@@ -2,9 +2,9 @@
 part of viewing
 
 // The first frame that can't arrive in time, however long the viewer waits to start.
-pub data Refusal { frame: Int }
+pub data Unplayable { frame: Int }
 
-pub fn Viewing.shortest_delay(self, speed: Speed) -> Delay fails Refusal {
+pub fn Viewing.shortest_delay(self, speed: Speed) -> Delay fails Unplayable {
   require speed >= @transport.min_speed()
 
   // The film plays after this delay, and no schedule plays it after a shorter one.
@@ -22,7 +22,7 @@ pub fn Viewing.shortest_delay(self, speed: Speed) -> Delay fails Refusal {
   claim if succeeds { @keeps_up(speed, result) }
 
   // The frames before a refused one can be played, and no schedule or delay plays that one too.
-  claim if fails Refusal { frame } {
+  claim if fails Unplayable { frame } {
     @first_frame <= frame < @film.frame_count()
       and @plays(@eager_schedule(speed, max_delay), speed, max_delay, frame)
       and every schedule: List<Int> {
@@ -46,7 +46,7 @@ pub fn Viewing.shortest_delay(self, speed: Speed) -> Delay fails Refusal {
       // The frames before it can be played, and it can't.
       proof eager_plays(self, speed, max_delay, frame)
       proof schedule_keeps_up(self, speed, frame + 1)
-      fail Refusal { frame }
+      fail Unplayable { frame }
     }
   }
 }

@@ -11,8 +11,8 @@ test "a slower connection has to wait longer" {
 }
 
 test "a film is refused at the first frame that doesn't fit" {
-  expect from_start(chase, 4999).shortest_delay(max_speed) fails Refusal { frame: 4 }
-  expect from_start(chase, 8000).shortest_delay(1999) fails Refusal { frame: 5 }
+  expect from_start(chase, 4999).shortest_delay(max_speed) fails Unplayable { frame: 4 }
+  expect from_start(chase, 8000).shortest_delay(1999) fails Unplayable { frame: 5 }
   expect from_start(chase, 8000).shortest_delay(2000) == 2000
 }
 
@@ -23,7 +23,7 @@ test "a film of empty frames starts at once" {
 test "the largest numbers don't overflow" {
   viewing = from_start(List.filled(max_frames, max_frame_size), max_buffer)
   expect viewing.shortest_delay(max_speed) == 100
-  expect viewing.shortest_delay(1) fails Refusal { frame: 100 }
+  expect viewing.shortest_delay(1) fails Unplayable { frame: 100 }
   expect from_start(List.filled(100, max_frame_size), max_buffer).shortest_delay(1)
     == max_delay - 99_000
 }
@@ -47,16 +47,16 @@ test "on a link, a frame waits for the whole of its last piece, the headers and 
 }
 
 test "on a link, jitter comes off both ends of the time between two frames" {
-  expect from_start([1400, 1400], 1400, :pieces(250)).shortest_delay(3000) == 750
-  expect from_start([1400, 1400], 1400, :pieces(251)).shortest_delay(3000) fails Refusal {
-    frame: 1,
-  }
+  enough = from_start([1400, 1400], 1400, :pieces(250))
+  expect enough.shortest_delay(3000) == 750
+  too_much = from_start([1400, 1400], 1400, :pieces(251))
+  expect too_much.shortest_delay(3000) fails Unplayable { frame: 1 }
 }
 
 test "the largest numbers don't overflow on a link" {
   viewing = from_start(List.filled(max_frames, max_frame_size), max_buffer, :pieces(0))
   expect viewing.shortest_delay(max_speed) == 108
-  expect viewing.shortest_delay(100) fails Refusal { frame: 100 }
+  expect viewing.shortest_delay(100) fails Unplayable { frame: 100 }
 
   longest_wait = from_start(List.filled(100, max_frame_size), max_buffer, :pieces(60_000))
   expect longest_wait.shortest_delay(100) == 10 * (max_buffer + 100 * 714_286) + 60_000 - 99_000

@@ -4,7 +4,7 @@ part proofs/plan
 import ./curve { Curve, Point, Time, is_reachable, never_goes_back }
 import ./funnel { Funnel, Side, allows, is_on, is_taut, keeps_to_rate, stays_taut }
 import ./transport { max_jitter }
-import ./viewing { Delay, Rate, Refusal, Speed, Viewing, frames_are_in_order, max_delay }
+import ./viewing { Delay, Rate, Unplayable, Speed, Viewing, frames_are_in_order, max_delay }
 
 // The curve's time 0 is when sending starts, and the first frame plays `delay` after that.
 pub type Plan {
@@ -69,7 +69,7 @@ spec fn bound(viewing: Viewing, delay: Delay, side: Side, frame: Int) -> Point {
 }
 
 // The plan starts after the shortest delay, or after `wanted_delay` if that's longer.
-pub fn Plan.new(viewing: Viewing, speed: Speed, wanted_delay: Delay) -> Plan fails Refusal {
+pub fn Plan.new(viewing: Viewing, speed: Speed, wanted_delay: Delay) -> Plan fails Unplayable {
   require speed >= viewing.transport.min_speed()
 
   // The curve always passes its check.

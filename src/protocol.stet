@@ -4,9 +4,9 @@ import ./catalog { Catalog }
 import ./curve { Point }
 import ./film { Film, Offset }
 import ./plan { Plan }
-import ./remedy { Remedy }
+import ./refusal { Refusal }
 import ./transport { Jitter, Transport, max_jitter, min_link }
-import ./viewing { Buffer, Delay, Refusal, Speed, Viewing, max_buffer, max_delay, max_speed }
+import ./viewing { Buffer, Delay, Speed, Viewing, max_buffer, max_delay, max_speed }
 
 pub const max_line_size = 256
 const sizes_per_reply = 1000
@@ -30,13 +30,6 @@ pub data Order { viewing: Viewing, speed: Speed, delay: Delay }
 
 // Why a command that was understood can't be carried out. The connection stays open.
 pub type Problem = unknown_film | out_of_range(field: Text, low: Int, high: Int)
-
-// What a refusal blames.
-pub table Reason   | word: Str {
-  frame_too_large  | "frame-too-large"
-  buffer_too_small | "buffer-too-small"
-  too_slow         | "too-slow"
-}
 
 pub fn parse_command(line: [u8]) -> Command? {
   words = (try line.utf8()).words().list()
@@ -218,15 +211,13 @@ pub fn holding_line(sent: Offset?) -> Text {
 
 pub fn stalled_line(sent: Offset) -> Text { "stalled sent={sent}\n" }
 
-pub fn reason_for(viewing: Viewing, refusal: Refusal, remedy: Remedy?) -> Reason {
-  if viewing.film.size_of(refusal.frame) > viewing.buffer { return :frame_too_large }
-  if remedy is some(needs) and needs.link is none { :buffer_too_small } else { :too_slow }
-}
-
-pub fn refusal_line(viewing: Viewing, refusal: Refusal, remedy: Remedy?) -> Text {
-  line = "refused frame={refusal.frame} reason={reason_for(viewing, refusal, remedy).word}"
-  needs = remedy else return "{line}\n"
-  "{line} needs-link={number_or_none(needs.link)} needs-buffer={number_or_none(needs.buffer)}\n"
+pub fn refusal_line(refusal: Refusal) -> Text {
+  line = "refused frame={refusal.frame} reason={refusal.reason.word}"
+  match refusal.remedy {
+    :untold => "{line}\n"
+    :either(link, buffer) =>
+      "{line} needs-link={number_or_none(link)} needs-buffer={number_or_none(buffer)}\n"
+  }
 }
 
 fn number_or_none(number: Int?) -> Text {

@@ -1,5 +1,4 @@
 // Handles one viewer's connection.
-import cores
 import net
 import tasks
 import server/listener
@@ -9,9 +8,10 @@ import ./footage { Footage }
 import ./memory
 import ./plan { Plan }
 import ./protocol { Order, Request, max_line_size }
-import ./remedy { Remedy }
+import ./refusal { Refusal }
 import ./stream { Stream, read_ahead, wait_for_backlog }
-import ./viewing { Speed, Viewing, max_speed }
+import ./viewing { Unplayable }
+import ./worker
 
 const points_per_send = 500
 
@@ -114,29 +114,8 @@ fn plan_or_refuse(edit connection: listener.Connection, films: Catalog, request:
   }
 
   claim before protocol.problem_line(_) { not request.is_valid(films) }
-  claim before protocol.refusal_line(viewing, refusal, _) {
-    request.names(films, viewing) and viewing.shortest_delay(request.speed()) fails refusal
-  }
-
-  // With `link=`, and only then, the refusal says exactly what would be accepted.
-  claim before protocol.refusal_line(viewing, _, remedy) {
-    1 <= request.speed() <= max_speed and is_remedy_for(viewing, request.speed(), remedy)
-  }
-
-  // With `link=`, a viewer is only told that they're too slow if a faster link would be accepted.
-  claim before protocol.refusal_line(viewing, refusal, remedy) {
-    if viewing.transport is :pieces(_)
-        and protocol.reason_for(viewing, refusal, remedy) is :too_slow {
-      request.speed() < max_speed and viewing.shortest_delay(max_speed) succeeds
-    }
-  }
-
-  // They're only told that their buffer is too small if no link would be.
-  claim before protocol.refusal_line(viewing, refusal, remedy) {
-    if protocol.reason_for(viewing, refusal, remedy) is :buffer_too_small {
-      viewing.transport is :pieces(_)
-        and every link in 100..max_speed + 1 { not viewing.can_keep_up(link) }
-    }
+  claim before protocol.refusal_line(refusal) {
+    request.names(films, refusal.viewing) and refusal.speed == request.speed()
   }
 
   order = request.check(films) catch problem {
@@ -144,39 +123,16 @@ fn plan_or_refuse(edit connection: listener.Connection, films: Catalog, request:
     return none
   }
 
-  connection.flush()
-  connection.reserve_memory(memory.to_plan(order.viewing))
-
-  // A long film is planned on another thread, or it would hold up the other viewers.
-  planned = cores.compute(() => Plan(order.viewing, order.speed, order.delay)) catch refusal {
-    connection.send(protocol.refusal_line(order.viewing, refusal, find_remedy(order)))
+  make_plan(edit connection, order) catch Unplayable { frame } {
+    connection.send(protocol.refusal_line(Refusal(order.viewing, order.speed, frame)))
     return none
   }
-
-  prove if planned is some(plan) {
-    identical(plan.viewing, order.viewing) and request.names(films, plan.viewing)
-  }
-
-  planned else fail why_not_computed()
 }
 
-// Only a viewer who named their link is told what they'd need.
-fn find_remedy(order: Order) -> Remedy? {
-  claim if succeeds { is_remedy_for(order.viewing, order.speed, result) }
-
-  if order.viewing.transport is :bytes { return none }
-  cores.compute(() => Remedy(order.viewing, order.speed)) else fail why_not_computed()
-}
-
-spec fn is_remedy_for(viewing: Viewing, link: Speed, remedy: Remedy?) -> Bool {
-  match viewing.transport {
-    :bytes => remedy is none
-    :pieces(_) => remedy is some(needs) and needs.is_exact(viewing, link)
-  }
-}
-
-fn why_not_computed() -> listener.EndReason {
-  if tasks.is_canceled() { :aborted } else { :full }
+fn make_plan(edit connection: listener.Connection, order: Order) -> Plan {
+  connection.flush()  // Earlier replies shouldn't have to wait for the memory or the plan.
+  connection.reserve_memory(memory.to_plan(order.viewing))
+  worker.run(() => Plan(order.viewing, order.speed, order.delay))
 }
 
 // The listener calls this whenever a connection ends, unless handle_connection returned normally.

@@ -3,9 +3,13 @@ import ./link_model { LinkCase, LinkModel }
 import ./model { Model }
 import ./samples { from_start }
 
+fn needs(viewing: Viewing, link: Speed) -> (Speed?, Buffer?) {
+  :either(needed_link, needed_buffer) = link_remedy(viewing, link) else panic("there's no remedy")
+  (needed_link, needed_buffer)
+}
+
 fn remedy(sizes: [FrameSize], link: Speed, jitter: Int, buffer: Buffer) -> (Speed?, Buffer?) {
-  found = Remedy(from_start(sizes, buffer, :pieces(jitter)), link)
-  (found.link, found.buffer)
+  needs(from_start(sizes, buffer, :pieces(jitter)), link)
 }
 
 test "no link makes up for jitter that takes all the time between two frames" {
@@ -24,14 +28,14 @@ test "a refused phone plays with the link or the buffer that it's told, and with
 ) {
   (model, link) = (case.model(), case.link())
   if model.accepts(link) { return }
-  found = Remedy(model.viewing(), link)
-  if found.link is some(needed) {
+  (needed_link, needed_buffer) = needs(model.viewing(), link)
+  if needed_link is some(needed) {
     expect model.accepts(needed) and not model.accepts(needed - 1)
   } else {
     expect not model.accepts(max_speed)
   }
 
-  buffer = found.buffer else panic("the largest buffer holds all of this film")
+  buffer = needed_buffer else panic("the largest buffer holds all of this film")
   expect model.with_buffer(buffer).accepts(link) and not model.with_buffer(buffer - 1).accepts(link)
 }
 
