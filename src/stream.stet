@@ -1,17 +1,13 @@
 // Sends a plan's pieces on time, while listening for the viewer's next command.
-import net
-import tasks
 import server/listener
 import ./film { Offset }
 import ./footage { Footage }
 import ./pacing { Piece }
+import ./peer
 import ./plan { Plan }
-import ./protocol { Problem, max_line_size }
+import ./protocol { Problem }
 
 const max_lateness = 1s
-const backlog_check_interval = 10ms
-const max_backlog_stall = 60s
-const never_woken = tasks.Notify.new()  // Only the viewer and the clock end a stream's waits.
 
 pub type Stream {
   plan: Plan,
@@ -26,29 +22,6 @@ pub type Stream {
   }
 
 pub type Progress = has_command | phone_is_full | ended
-
-// Waits until all that's been sent has reached the phone. The phone's clock starts when `playing`
-// arrives, so if that line waited behind a backlog, the pieces would be early and overflow it.
-pub fn wait_for_backlog(edit connection: listener.Connection) {
-  connection.flush()
-  var backlog = net.Net.unacked_bytes(connection.socket), moved_at = Clock.monotonic()
-  while backlog > 0 {
-    if listener.is_draining() { fail listener.EndReason.draining }
-    if Clock.monotonic() - moved_at >= max_backlog_stall { fail listener.EndReason.aborted }
-    if connection.wait_for(never_woken, backlog_check_interval, () => false) is :peer_closed {
-      fail listener.EndReason.closed
-    }
-
-    left = net.Net.unacked_bytes(connection.socket)
-    if left < backlog { moved_at = Clock.monotonic() }
-    backlog = left
-  }
-}
-
-// Buffers the next command if it has arrived, since a read can stop partway through a packet.
-pub fn read_ahead(edit connection: listener.Connection) {
-  if not has_command(connection) { _ = connection.wait_for(never_woken, 0s, () => false) }
-}
 
 // The plan's clock starts now.
 pub fn Stream.new(take plan: Plan, footage: Footage) -> Stream {
@@ -116,9 +89,7 @@ pub fn Stream.send_until_command(edit self, edit connection: listener.Connection
     if listener.is_draining() { fail listener.EndReason.draining }
 
     due = @started + Duration.from_ms(piece.send_at)
-    if not has_command(connection) {
-      _ = connection.wait_for_more_input_or(never_woken, due - Clock.monotonic(), () => false)
-    }
+    peer.wait_for_input(edit connection, until: due)
 
     // After an outage, catching up would break the peak rate, and a phone that has stopped playing
     // has no room for it. Only the viewer knows where to carry on from.
@@ -131,7 +102,7 @@ pub fn Stream.send_until_command(edit self, edit connection: listener.Connection
     // This comes before the command, so that a stream of commands can't starve the film.
     if lateness >= 0s { @sent = send_piece(edit connection, @footage, piece) }
 
-    if has_command(connection) { return :has_command }
+    if peer.has_command(connection) { return :has_command }
   }
 
   connection.send(protocol.done_line(@sent))
@@ -161,9 +132,4 @@ fn send_piece(edit connection: listener.Connection, footage: Footage, piece: Pie
 
   connection.send(protocol.piece_message(piece.offset, footage.read(piece.offset, piece.size)))
   piece.end()
-}
-
-// Whether reading a line would end without waiting, because it's all here or is already too long.
-fn has_command(connection: listener.Connection) -> Bool {
-  connection.buffered().has('\n') or connection.buffered_size() > max_line_size + "\r".size
 }

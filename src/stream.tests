@@ -1,6 +1,7 @@
 // When each piece leaves, on a connection that's slow, backed up or closing. Times are on the
 // wire's clock.
 import fake_net
+import tasks
 import ./film { Film }
 import ./wire { Arrived, Message, Tally, Timed, Wire, after_backlog, with_film }
 

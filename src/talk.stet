@@ -6,10 +6,11 @@ import ./catalog { Catalog }
 import ./film { max_frames }
 import ./footage { Footage }
 import ./memory
+import ./peer
 import ./plan { Plan }
-import ./protocol { Order, Request, max_line_size }
+import ./protocol { Order, Request }
 import ./refusal { Refusal }
-import ./stream { Stream, read_ahead, wait_for_backlog }
+import ./stream { Stream }
 import ./viewing { Unplayable }
 import ./worker
 
@@ -42,8 +43,7 @@ pub fn handle_connection(edit connection: listener.Connection, films: Catalog) {
 
   var playing: Stream? = none
   loop {
-    connection.mark_idle()
-    line = connection.read_line(max_line_size)
+    line = peer.read_line(edit connection)
 
     // A bad line closes the connection, since the client may be speaking some other protocol.
     command = protocol.parse_command(line) else return connection.send("bye bad-command\n")
@@ -74,8 +74,7 @@ pub fn handle_connection(edit connection: listener.Connection, films: Catalog) {
 }
 
 fn is_hold_next(connection: listener.Connection) -> Bool {
-  (line, rest) = connection.buffered().cut('\n')
-  rest is not none and protocol.parse_command(line) is some(:hold(_))
+  peer.waiting_line(connection) is some(line) and protocol.parse_command(line) is some(:hold(_))
 }
 
 // Returns the reply.
@@ -96,9 +95,9 @@ fn send_plan(edit connection: listener.Connection, films: Catalog, request: Requ
 }
 
 fn start_stream(edit connection: listener.Connection, films: Catalog, request: Request) -> Stream? {
-  wait_for_backlog(edit connection)  // This comes first, since planning reserves memory.
+  peer.wait_for_backlog(edit connection)  // This comes first, since planning reserves memory.
   plan = try plan_or_refuse(edit connection, films, request)
-  read_ahead(edit connection)
+  peer.read_ahead(edit connection)
   connection.send(protocol.playing_line(plan))
   connection.flush()  // The phone's clock and the plan's have to start together.
   Stream(plan, Footage(request.name))
