@@ -56,34 +56,20 @@ pub fn handle_connection(edit connection: listener.Connection, films: Catalog) {
       :plan(request) => send_plan(edit connection, films, request)
       :play(request) => {
         playing = none  // The new plan may need the old one's memory.
-        playing = start_stream(edit connection, films, request)
-
-        // A paused phone may be full already, so its hold has to come before the first piece.
-        if playing is some(stream) and not stream.is_all_sent() and is_hold_next(connection) {
-          continue
-        }
+        playing = play(edit connection, films, request)
       }
       :pause => connection.send(protocol.paused_line(playing.take()?.sent))
-      :hold(frame) => connection.send(hold(edit playing, frame))
+      :hold(frame) => if edit playing is some(stream) {
+        hold(edit connection, edit stream, frame)
+      } else {
+        connection.send(protocol.holding_line(none))
+      }
     }
 
     if edit playing is some(stream) and stream.send_until_command(edit connection) is :ended {
       playing = none
     }
   }
-}
-
-fn is_hold_next(connection: listener.Connection) -> Bool {
-  peer.waiting_line(connection) is some(line) and protocol.parse_command(line) is some(:hold(_))
-}
-
-// Returns the reply.
-fn hold(edit playing: Stream?, frame: Int) -> Text {
-  if edit playing is some(stream) {
-    stream.hold(frame) catch problem { return protocol.problem_line(problem) }
-  }
-
-  protocol.holding_line(playing?.sent)
 }
 
 fn send_plan(edit connection: listener.Connection, films: Catalog, request: Request) {
@@ -94,13 +80,38 @@ fn send_plan(edit connection: listener.Connection, films: Catalog, request: Requ
   }
 }
 
-fn start_stream(edit connection: listener.Connection, films: Catalog, request: Request) -> Stream? {
+fn play(edit connection: listener.Connection, films: Catalog, request: Request) -> Stream? {
   peer.wait_for_backlog(edit connection)  // This comes first, since planning reserves memory.
   plan = try plan_or_refuse(edit connection, films, request)
-  peer.read_ahead(edit connection)
+  start_stream(edit connection, plan, Footage(request.name))
+}
+
+// Says `playing`, and then answers any `hold` that came with the `play`. A paused phone may be full
+// already, so its hold can't wait its turn behind the first piece.
+fn start_stream(edit connection: listener.Connection, take plan: Plan, footage: Footage) -> Stream {
+  peer.read_ahead(edit connection)  // Only what's here before `playing` came with the `play`.
   connection.send(protocol.playing_line(plan))
   connection.flush()  // The phone's clock and the plan's have to start together.
-  Stream(plan, Footage(request.name))
+  var stream = Stream(plan, footage)
+
+  // With nothing to send, `done` comes first.
+  if not stream.is_all_sent() and take_waiting_hold(edit connection) is some(frame) {
+    hold(edit connection, edit stream, frame)
+  }
+
+  stream
+}
+
+// If the next line is a `hold` and is all here, this reads it and returns its frame.
+fn take_waiting_hold(edit connection: listener.Connection) -> Int? {
+  some(:hold(frame)) = protocol.parse_command(try peer.waiting_line(connection)) else return none
+  _ = peer.read_line(edit connection)
+  frame
+}
+
+fn hold(edit connection: listener.Connection, edit stream: Stream, frame: Int) {
+  stream.hold(frame) catch problem { return connection.send(protocol.problem_line(problem)) }
+  connection.send(protocol.holding_line(stream.sent))
 }
 
 // Returns none if there's no plan, after telling the viewer why.
