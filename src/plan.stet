@@ -69,10 +69,15 @@ spec fn bound(viewing: Viewing, delay: Delay, side: Side, frame: Int) -> Point {
 }
 
 // The plan starts after the shortest delay, or after `wanted_delay` if that's longer.
+//
+// The curve is checked here although the checks are proved never to fail. That proof is long, and
+// goes through all of the funnel, and neither `stet test` nor `stet build` runs it. So if someone
+// breaks the funnel, these panics are what fail a test, and keep a wrong curve from a phone. They
+// also let the claims that a Plan is safe and has the lowest peak rest on a few short checks.
 pub fn Plan.new(viewing: Viewing, speed: Speed, wanted_delay: Delay) -> Plan fails Unplayable {
   require speed >= viewing.transport.min_speed()
 
-  // The curve always passes its check.
+  // The curve always passes its checks. The `proof` lines below are why.
   claim never panics
   claim terminates
   claim if viewing.shortest_delay(speed) fails refusal { fails refusal }

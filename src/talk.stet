@@ -3,7 +3,6 @@ import net
 import tasks
 import server/listener
 import ./catalog { Catalog }
-import ./film { max_frames }
 import ./footage { Footage }
 import ./memory
 import ./peer
@@ -22,7 +21,7 @@ pub fn options(films: Catalog) -> listener.Options {
     shutdown_timeout: 4s,
     files_per_connection: 0,
     memory_per_connection: memory.to_watch(most_frames),
-    limits: tasks.Limits { cpu: :per_slice(10s), memory: (16 << 20) + memory.at_most(max_frames) },
+    limits: tasks.Limits { cpu: :per_slice(10s), memory: memory.connection_limit() },
   }
 }
 
