@@ -28,7 +28,8 @@ None.
 - The memory that the server needs to start allows for a `plan` during a film. It goes by the number
   of frames, whatever their sizes. If it's short, the server names up to ten films, longest first.
   It also stops if the films themselves take 80 to 85% of the limit, however short they are.
-- A film's name is 1 to 64 ASCII letters, digits, `-` or `_`. Files that don't end in `.film` are ignored.
+- A film's name is 1 to 64 ASCII letters, digits, `-` or `_`. Files that don't end in `.film` are
+  ignored.
 - The frame rate is a whole number, so 23.976 is refused. A frame may be empty.
 - A byte of made-up film depends only on the film's name and its offset.
 - The server remembers nothing between plans, and takes the phone's word for what it has.
@@ -38,20 +39,16 @@ None.
 - With `link=`, a film that was accepted from partway through a piece may be refused later, if the
   phone has dropped that part.
 - With `link=`, a piece that the phone has part of is sent from `have`, and still costs 100 more.
-- With `link=`, a frame that fits in the buffer but whose pieces don't is refused as
-  `buffer-too-small`. That's the reason even if `needs-buffer` is `none` too.
 - With `link=`, `peak` may be under 100, though `link=` can't be. `needs-link=` is always in range.
 - A `hold` has arrived with a `play` if it's the next line, and all of it is there when `playing` is
   sent. If its frame is out of range there's no hold, so the film is sent as planned. Pieces of an
   earlier plan on that connection can still come before `playing`.
-- A hold stops when the phone is full, and no line says so. It never cuts a piece to fill the last
-  of the buffer.
+- A hold never cuts a piece to fill the last of the buffer.
 - A hold that has filled the phone is still a hold, so `hold` and `pause` are answered with `sent=`.
   But nothing is being sent, so a minute's silence closes the connection.
 - The latest `hold` says how much room there is, whether its frame is earlier or later. If it makes
   room for a piece that's over a second overdue, `stalled` follows its reply.
 - A server that's up to a second behind sends the late pieces at once, so it briefly exceeds the peak.
-- Other commands are answered between pieces. The plan leaves no room for their replies.
 - An unknown, repeated or missing field is a bad command, as is a value that isn't a 64-bit number.
 - A viewer may be silent while a film is being sent, unless they're partway through a command.
   Otherwise, even in a pause, a minute's silence closes the connection. So does a minute in which a

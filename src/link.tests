@@ -93,6 +93,18 @@ test "README.md's film is planned for a link with a second of jitter" {
   })
 }
 
+test "README.md's film plays as it shows" {
+  with_server(films, () => {
+    var phone = Phone("phone")
+    phone.send(
+      "play lagos-chase link=24000 jitter=1000 buffer=262144 delay=5000\n",
+      listen_for: 34s,
+    )
+    expect phone.lines == ["playing shortest=1063 delay=5000 peak=18626 from=0", "done sent=552760"]
+    expect phone.film == Footage("lagos-chase").read(0, 552_760)
+  })
+}
+
 test "a link's pieces wait until there's room for them" {
   with_server(films, () => {
     var phone = Phone("phone")
